@@ -1,0 +1,131 @@
+// A planting plan. Only this module can make or change one, and every Plan keeps the growers'
+// rules.
+import ./survey { PlotId, Positive, Survey }
+
+pub data Planting { plot: PlotId, tubers: Positive }
+
+// What becomes of one variety's stock.
+pub data Allotment { plantings: List<Planting>, reserved: Size }
+
+pub type Plan {
+  pub readonly survey: Survey,
+  pub readonly suitable: List<Set<PlotId>>,  // by variety, from the old module's altitude check
+  pub readonly allotments: List<Allotment>,  // by variety
+  pub readonly loads: List<Int>,             // tubers, by plot
+}
+  claim @allotments.size == @suitable.size == @survey.varieties.size
+  claim @loads.size == @survey.plots.size
+
+  // A variety goes only to communities that its guardians permit, and only to suitable plots.
+  claim every id, allotment in @allotments {
+    every planting in allotment.plantings {
+      planting.plot < @survey.plots.size
+        and @survey.varieties[id].permitted.has(@survey.plots[planting.plot].community)
+        and @suitable[id].has(planting.plot)
+    }
+  }
+
+  // Planted and reserved tubers add up to the stock, and the reserve is at least what was asked.
+  claim every id, allotment in @allotments {
+    allotment.plantings.sum(planting => planting.tubers) + allotment.reserved
+        == @survey.varieties[id].stock
+      and allotment.reserved >= @survey.varieties[id].reserve
+  }
+
+  // Each of a variety's copies is in a different plot.
+  claim every allotment in @allotments { are_apart(allotment.plantings) }
+
+  // No plot is overfilled.
+  claim every id, load in @loads {
+    load == tubers_in(@allotments, id) and load <= @survey.plots[id].capacity
+  }
+
+spec fn are_apart(plantings: [Planting]) -> Bool {
+  every i in 0..plantings.size {
+    every j in 0..i { plantings[i].plot != plantings[j].plot }
+  }
+}
+
+spec fn tubers_in(allotments: [Allotment], plot: Int) -> Int {
+  allotments.sum(allotment => share_in(allotment.plantings, plot))
+}
+
+spec fn share_in(plantings: [Planting], plot: Int) -> Int {
+  plantings.sum(planting => if planting.plot == plot { planting.tubers } else { 0 })
+}
+
+pub table BrokenRule | message: Str {
+  wrong_varieties    | "it doesn't cover each variety once"
+  unknown_plot       | "it uses a plot that doesn't exist"
+  not_permitted      | "it sends a variety to a community without permission"
+  unsuitable         | "it plants a variety at an unsuitable altitude"
+  same_plot          | "it puts two copies of a variety in one plot"
+  wrong_total        | "its planted and reserved tubers don't add up to the stock"
+  reserve_planted    | "it plants tubers that were to be reserved"
+  overfilled         | "it overfills a plot"
+}
+
+// Checks allotments that come from elsewhere, and fails with the first rule that they break.
+pub fn Plan.checked(survey: Survey, suitable: [Set<PlotId>], allotments: [Allotment]) -> Plan {
+  claim if succeeds {
+    identical(result.survey, survey)
+      and identical(result.suitable[..], suitable)
+      and result.allotments == allotments
+  }
+
+  if not allotments.size == suitable.size == survey.varieties.size {
+    fail BrokenRule.wrong_varieties
+  }
+
+  for id, allotment in allotments {
+    variety = survey.varieties[id]
+    for planting in allotment.plantings {
+      plot = survey.plots.get(planting.plot) else fail BrokenRule.unknown_plot
+      if not variety.permitted.has(plot.community) { fail BrokenRule.not_permitted }
+      if not suitable[id].has(planting.plot) { fail BrokenRule.unsuitable }
+    }
+
+    if allotment.repeats_a_plot() { fail BrokenRule.same_plot }
+    if allotment.planted() != variety.stock - allotment.reserved { fail BrokenRule.wrong_total }
+    if allotment.reserved < variety.reserve { fail BrokenRule.reserve_planted }
+  }
+
+  loads = plot_loads(allotments, survey.plots.size)
+  for id, load in loads {
+    if load > survey.plots[id].capacity { fail BrokenRule.overfilled }
+  }
+
+  Plan { survey, suitable, allotments, loads }
+}
+
+pub fn Allotment.planted(self) -> Int { @plantings.sum(planting => planting.tubers) }
+
+fn Allotment.repeats_a_plot(self) -> Bool {
+  claim result == not are_apart(@plantings)
+
+  for i, planting in @plantings {
+    if @plantings[..i].any(earlier => earlier.plot == planting.plot) { return true }
+  }
+
+  false
+}
+
+fn plot_loads(allotments: [Allotment], plot_count: Size) -> List<Int> {
+  claim result.size == plot_count
+  claim every id, load in result { load == tubers_in(allotments, id) }
+
+  var loads = List.filled(plot_count, 0)
+  for done, allotment in allotments {
+    invariant every id, load in loads { load == tubers_in(allotments[..done], id) }
+
+    for at, planting in allotment.plantings {
+      invariant every id, load in loads {
+        load == tubers_in(allotments[..done], id) + share_in(allotment.plantings[..at], id)
+      }
+
+      loads[planting.plot] += planting.tubers
+    }
+  }
+
+  loads
+}
