@@ -1,0 +1,1 @@
+# files: legacy/seed_placement.py

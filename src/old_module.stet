@@ -1,0 +1,18 @@
+// Calls the old Python module, legacy/seed_placement.py, through old_module.py. Nothing is proved
+// about Python, so its plan is checked before it's used.
+import ./plan { Allotment, Plan }
+import ./survey { Plot, PlotId, Survey, Variety }
+
+// Each answer has one item for each variety. The time that they take grows with the survey, which
+// has no limit on its size.
+pub port OldModule {
+  suitable_plots(varieties: [Variety], plots: [Plot]) readonly -> List<Set<PlotId>>
+  place(varieties: [Variety], plots: [Plot]) readonly -> List<Allotment>
+}
+
+pub fn nearest_plan(survey: Survey) -> Plan {
+  claim if succeeds { identical(result.survey, survey) }
+
+  suitable = OldModule.suitable_plots(survey.varieties, survey.plots)
+  Plan.checked(survey, suitable, OldModule.place(survey.varieties, survey.plots))
+}
