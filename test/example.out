@@ -1,0 +1,27 @@
+Planting list for Amaru
+  Hatun Pampa: 24 of 24 tubers
+    Puma Maki   10
+    Ruk'i        8
+    Yana Suytu   6
+  Qocha Pata: 24 of 24 tubers
+    Puma Maki   10
+    Ruk'i        8
+    Yana Suytu   6
+
+Planting list for Sacaca
+  Mayu Pata: 11 of 11 tubers
+    Qachun Waqachi  10
+    Puka Huayro      1
+  Wayq'o: 10 of 10 tubers
+    Qachun Waqachi  10
+
+Planting list for Paru Paru
+  Inti Moqo: 0 of 10 tubers
+
+Seed stock
+  Variety         Copies  Planted  Reserved  Stock
+  Puma Maki       2 of 2       20         4     24
+  Qachun Waqachi  2 of 2       20         2     22
+  Ruk'i           2 of 2       16         2     18
+  Yana Suytu      2 of 2       12         1     13
+  Puka Huayro     1 of 2        1         2      3
