@@ -26,3 +26,10 @@ test "a missing or mistaken sheet gives no plan" with scenarios {
     }
   })
 }
+
+test "plots that are in no zone are named" with scenarios {
+  with_example(() => {
+    write_file("zones.csv", "zone,plot\nFrost,Hatun Pampa\nFrost,Qocha Pata\nFrost,Wayq'o\n")
+    expect run_command(".").stdout.contains("so they count as safe: Mayu Pata, Inti Moqo\n")
+  })
+}

@@ -1,10 +1,30 @@
 // Lays out what the command prints.
 import unicode { Align }
+import ./exposure
 import ./plan { Plan }
 
 type Row = List<Text>
 
-pub fn render(plan: Plan) -> Text { (planting_lists(plan) + [stock(plan)]).join("\n") }
+pub fn render(plan: Plan) -> Text {
+  var sections: List<Text> = [zone_losses(plan)]
+  sections.append(planting_lists(plan))
+  sections.push(stock(plan))
+  sections.join("\n")
+}
+
+fn zone_losses(plan: Plan) -> Text {
+  var rows = List<Row>()
+  for zone, name in plan.survey.zones { rows.push([name, "{exposure.losses(plan, zone)}"]) }
+  rows.push(["(exposed to any zone)", "{exposure.threatened(plan).size}"])
+  section("Varieties that one zone's loss would wipe out", rows, [:left, :right])
+    + unzoned_warning(plan)
+}
+
+fn unzoned_warning(plan: Plan) -> Text {
+  names = plan.survey.plots.filter(plot => plot.zones.is_empty()).map(plot => plot.name)
+  if names.is_empty() { return "" }
+  "  These plots are in no zone, so they count as safe: {names.join(", ")}\n"
+}
 
 // Returns a section for each community, with its plots in the order of the sheet.
 fn planting_lists(plan: Plan) -> List<Text> {

@@ -1,3 +1,9 @@
+Varieties that one zone's loss would wipe out
+  Plateau frost          3
+  River blight           2
+  East hail              0
+  (exposed to any zone)  5
+
 Planting list for Amaru
   Hatun Pampa: 24 of 24 tubers
     Puma Maki   10
