@@ -1,6 +1,6 @@
 // A planting plan. Only this module can make or change one, and every Plan keeps the growers'
 // rules.
-import ./survey { PlotId, Positive, Survey }
+import ./survey { PlotId, Positive, Survey, VarietyId }
 
 pub data Planting { plot: PlotId, tubers: Positive }
 
@@ -128,4 +128,90 @@ fn plot_loads(allotments: [Allotment], plot_count: Size) -> List<Int> {
   }
 
   loads
+}
+
+// Takes a whole planting, the one at `index` in its variety's allotment, to another plot.
+pub data Move { variety: VarietyId, index: Size, tubers: Positive, from: PlotId, to: PlotId }
+
+pub fn Plan.may_grow(self, variety: VarietyId, plot: PlotId) -> Bool {
+  @suitable[variety].has(plot)
+    and @survey.varieties[variety].permitted.has(@survey.plots[plot].community)
+}
+
+// Returns how many more tubers the plot could hold after these moves. It's negative if they
+// overfill it.
+pub fn Plan.room_after(self, moves: [Move], plot: PlotId) -> Int {
+  claim result == @survey.plots[plot].capacity - @loads[plot] - net_arrivals(moves, plot)
+
+  @survey.plots[plot].capacity - @loads[plot] - moves.sum(move => move.change_to(plot))
+}
+
+fn Move.change_to(self, plot: Int) -> Int {
+  (if @to == plot { @tubers } else { 0 }) - (if @from == plot { @tubers } else { 0 })
+}
+
+spec fn net_arrivals(moves: [Move], plot: PlotId) -> Int { moves.sum(move => move.change_to(plot)) }
+
+// Checks all but the room, which depends on the rest of the exchange.
+fn Plan.can_move(self, move: Move) -> Bool {
+  allotment = @allotments.get(move.variety) else return false
+  allotment.plantings.get(move.index) == Planting { plot: move.from, tubers: move.tubers }
+    and move.to < @survey.plots.size
+    and @may_grow(move.variety, move.to)
+    and allotment.plantings.all(planting => planting.plot != move.to)
+}
+
+// An exchange is a set of moves, each of a different variety, that are made together. So two full
+// plots can trade plantings.
+pub fn Plan.can_exchange(self, moves: [Move]) -> Bool {
+  moves.all(move => @can_move(move) and @room_after(moves, move.to) >= 0)
+    and every i in 0..moves.size {
+      every j in 0..i { moves[i].variety != moves[j].variety }
+    }
+}
+
+pub spec fn is_moved(before: Allotment, after: Allotment, move: Move) -> Bool {
+  move.index < before.plantings.size
+    and before.plantings[move.index] == Planting { plot: move.from, tubers: move.tubers }
+    and after.plantings
+      == before.plantings.with_item_at(move.index, Planting { plot: move.to, tubers: move.tubers })
+    and after.reserved == before.reserved
+}
+
+pub fn Plan.exchange(edit self, moves: [Move]) {
+  require @can_exchange(moves)
+  claim identical(@survey, old @survey) and identical(@suitable, old @suitable)
+
+  // It makes these moves and no others.
+  claim every move in moves {
+    is_moved((old @allotments)[move.variety], @allotments[move.variety], move)
+  }
+
+  claim every id, allotment in @allotments {
+    moves.any(move => move.variety == id) or allotment == (old @allotments)[id]
+  }
+
+  for done, move in moves {
+    invariant every i in 0..done {
+      is_moved((old @allotments)[moves[i].variety], @allotments[moves[i].variety], moves[i])
+    }
+
+    invariant every id, allotment in @allotments {
+      (any i in 0..done { moves[i].variety == id }) or allotment == (old @allotments)[id]
+    }
+
+    invariant every id, load in @loads { load == tubers_in(@allotments, id) }
+    invariant every id, load in @loads {
+      load == (old @loads)[id] + net_arrivals(moves[..done], id)
+    }
+
+    // A plot can be too full partway through, but only if its room at the end was checked.
+    invariant every id, load in @loads {
+      load <= (old @loads)[id] or moves.any(other => other.to == id)
+    }
+
+    @allotments[move.variety].plantings[move.index].plot = move.to
+    @loads[move.from] -= move.tubers
+    @loads[move.to] += move.tubers
+  }
 }
