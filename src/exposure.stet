@@ -1,13 +1,15 @@
 // Tests a plan against the loss of each hazard zone.
-import ./plan { Plan, Planting }
-import ./survey { Plot, VarietyId, ZoneId }
+import ./plan { Allotment, Move, Plan, Planting, is_moved }
+import ./survey { Plot, PlotId, VarietyId, ZoneId }
 
 // A zone's loss wipes out a planted variety if no copy grows outside the zone. A reserve doesn't
 // save it, since tubers don't keep until the next season.
 pub spec fn wipes_out(zone: ZoneId, plantings: [Planting], plots: [Plot]) -> Bool {
-  plantings.size > 0 and every planting in plantings {
-    planting.plot < plots.size and plots[planting.plot].zones.has(zone)
-  }
+  plantings.size > 0 and every planting in plantings { is_in(zone, planting.plot, plots) }
+}
+
+spec fn is_in(zone: ZoneId, plot: PlotId, plots: [Plot]) -> Bool {
+  plot < plots.size and plots[plot].zones.has(zone)
 }
 
 pub spec fn wiped_out_count(plan: Plan, zone: ZoneId) -> Int {
@@ -46,4 +48,39 @@ pub fn threatened(plan: Plan) -> List<VarietyId> {
   }
 
   found
+}
+
+// Returns whether the move leaves its variety exposed to no zone that it would have survived.
+pub fn adds_no_threat(move: Move, plantings: [Planting], plots: [Plot]) -> Bool {
+  plots[move.to].zones.all(zone => {
+    plots[move.from].zones.has(zone) or not holds_the_rest(zone, move, plantings, plots)
+  })
+}
+
+// Returns whether the move lets its variety survive a zone that would have wiped it out.
+pub fn removes_a_threat(move: Move, plantings: [Planting], plots: [Plot]) -> Bool {
+  not adds_no_threat(Move { ..move, from: move.to, to: move.from }, plantings, plots)
+}
+
+fn holds_the_rest(zone: ZoneId, move: Move, plantings: [Planting], plots: [Plot]) -> Bool {
+  every index, planting in plantings { index == move.index or plots[planting.plot].zones.has(zone) }
+}
+
+pub proof fn no_threat_is_added(move: Move, before: Allotment, after: Allotment, plots: [Plot]) {
+  require move.to < plots.size, every planting in before.plantings { planting.plot < plots.size }
+  require is_moved(before, after, move)
+  require adds_no_threat(move, before.plantings, plots)
+  claim every zone: ZoneId {
+    if wipes_out(zone, after.plantings, plots) { wipes_out(zone, before.plantings, plots) }
+  } by {
+    if wipes_out(zone, after.plantings, plots) {
+      prove is_in(zone, after.plantings[move.index].plot, plots)
+      prove every index, planting in before.plantings {
+        index == move.index or after.plantings[index] == planting
+      }
+
+      prove holds_the_rest(zone, move, before.plantings, plots)
+      prove is_in(zone, move.from, plots)
+    }
+  }
 }

@@ -1,0 +1,89 @@
+// The new placement stage, which exchanges plantings until it finds no more that help.
+import ./exposure { wiped_out_count, wipes_out }
+import ./plan { Allotment, Move, Plan }
+import ./search { Search }
+import ./survey { Plot, ZoneId }
+
+// The variety keeps its reserve and the size of each copy, and survives every zone that it did.
+spec fn is_unharmed(before: Allotment, after: Allotment, plots: [Plot]) -> Bool {
+  after.reserved == before.reserved
+    and after.plantings.size == before.plantings.size
+    and (every index, planting in after.plantings {
+      planting.tubers == before.plantings[index].tubers
+    })
+    and every zone: ZoneId {
+      if wipes_out(zone, after.plantings, plots) { wipes_out(zone, before.plantings, plots) }
+    }
+}
+
+pub spec fn harms_no_variety(before: Plan, after: Plan) -> Bool {
+  identical(after.survey, before.survey)
+    and identical(after.suitable, before.suitable)
+    and every id, allotment in after.allotments {
+      is_unharmed(before.allotments[id], allotment, before.survey.plots)
+    }
+}
+
+pub fn across_zones(nearest: Plan) -> Plan {
+  claim harms_no_variety(nearest, result)
+
+  // The number of varieties that one zone's loss would wipe out never rises.
+  claim every zone: ZoneId {
+    wiped_out_count(result, zone) <= wiped_out_count(nearest, zone)
+  } by {
+    count_never_rises(nearest.allotments, result.allotments, nearest.survey.plots, zone)
+  }
+
+  // Each exchange removes a threat and adds none, so this ends. One can clear the way for a variety
+  // that was stuck, so it takes several passes.
+  var plan = nearest, search = Search.new(nearest), is_improving = true
+  while is_improving {
+    invariant harms_no_variety(nearest, plan)
+
+    is_improving = false
+    for variety in 0..nearest.allotments.size {
+      invariant harms_no_variety(nearest, plan)
+
+      moves = search.find_exchange(plan, variety) else continue
+
+      // allow(slow-guard): an exchange has only a few moves.
+      exchange_safely(edit plan, moves)
+      search.record(moves)
+      is_improving = true
+    }
+  }
+
+  plan
+}
+
+// The search isn't proved, so what it proposes is checked, here and in `exchange`.
+fn exchange_safely(edit plan: Plan, moves: [Move]) {
+  require every move in moves {
+    exposure.adds_no_threat(move, plan.allotments[move.variety].plantings, plan.survey.plots)
+  }
+
+  claim harms_no_variety(old plan, plan)
+
+  spec before = plan.allotments
+  spec plots = plan.survey.plots
+  plan.exchange(moves)
+  prove every move in moves {
+    is_unharmed(before[move.variety], plan.allotments[move.variety], plots)
+  } by {
+    exposure.no_threat_is_added(move, before[move.variety], plan.allotments[move.variety], plots)
+  }
+}
+
+proof fn count_never_rises(before: [Allotment], after: [Allotment], plots: [Plot], zone: ZoneId) {
+  require after.size == before.size
+  require every id, allotment in after {
+    if wipes_out(zone, allotment.plantings, plots) { wipes_out(zone, before[id].plantings, plots) }
+  }
+
+  claim after.count(allotment => wipes_out(zone, allotment.plantings, plots))
+    <= before.count(allotment => wipes_out(zone, allotment.plantings, plots))
+
+  if after.size > 0 {
+    count_never_rises(before[..before.size - 1], after[..after.size - 1], plots, zone)
+  }
+}

@@ -1,0 +1,57 @@
+import ./fixtures { allotment_of, blight, frost, hail, plan_of, plot_of }
+import ./survey { PlotId }
+
+// Returns each variety's plots after spreading.
+fn spread_plots(plots: [Plot], allotments: [Allotment]) -> List<List<PlotId>> {
+  plots_of(across_zones(plan_of(plots, allotments)))
+}
+
+fn plots_of(plan: Plan) -> List<List<PlotId>> {
+  plan.allotments.map(allotment => allotment.plantings.map(planting => planting.plot))
+}
+
+fn in_first_two() -> Allotment { allotment_of([(0, 4), (1, 4)]) }
+
+test "a copy leaves the zone for a permitted, suitable plot with room" {
+  plots = [
+    plot_of(4, [frost]),
+    plot_of(4, [frost]),
+    plot_of(4, [blight], community: "Sacaca"),
+    plot_of(4, [blight], altitude: 0),
+    plot_of(3, [blight]),
+    plot_of(4, [blight]),
+  ]
+  expect spread_plots(plots, [in_first_two()]) == [[0, 5]]
+  expect spread_plots(plots[..5], [in_first_two()]) == [[0, 1]]
+}
+
+test "one swap between full plots saves two varieties" {
+  plots = [plot_of(4, [frost]), plot_of(4, [frost]), plot_of(4, [blight]), plot_of(4, [blight])]
+  expect spread_plots(plots, [in_first_two(), allotment_of([(2, 4), (3, 4)])]) == [[0, 2], [1, 3]]
+}
+
+test "a safe variety isn't exposed to save another" {
+  plots = [plot_of(8, [frost]), plot_of(4, [frost]), plot_of(4, [blight])]
+  expect spread_plots(plots, [in_first_two(), allotment_of([(0, 4), (2, 4)])]) == [[0, 1], [0, 2]]
+}
+
+test "a lone copy sheds a threat, but doesn't trade two for a new one" {
+  plots = [plot_of(4, [frost, hail]), plot_of(4, [blight]), plot_of(4, [hail])]
+  expect spread_plots(plots[..2], [allotment_of([(0, 4)])]) == [[0]]
+  expect spread_plots(plots, [allotment_of([(0, 4)])]) == [[2]]
+}
+
+test "three varieties move in a ring when no two can swap" {
+  plots = [
+    plot_of(4, [frost]),
+    plot_of(4, [frost]),
+    plot_of(4, [blight]),
+    plot_of(4, [blight]),
+    plot_of(8, [hail]),
+  ]
+  loose =
+    plan_of(plots, [in_first_two(), allotment_of([(4, 4), (2, 4)]), allotment_of([(4, 4), (3, 4)])])
+  suitable = [Set<PlotId>.of([0, 1, 2]), Set<PlotId>.of([4, 2, 3]), Set<PlotId>.of([4, 3, 1])]
+  nearest = Plan.checked(loose.survey, suitable, loose.allotments)
+  expect plots_of(across_zones(nearest)) == [[0, 2], [4, 3], [4, 1]]
+}
