@@ -7,6 +7,7 @@ import system
 import ./old_module
 import ./report
 import ./sheets { Sheet, Sheets }
+import ./spread
 
 // Spreads seed potatoes across hazard zones, and prints the planting lists.
 data Options {
@@ -15,8 +16,8 @@ data Options {
 
 Options is cli.Cli { folder as "FOLDER" }
 
-const bad_input: u8 = 2
 const bad_old_plan: u8 = 1
+const bad_input: u8 = 2
 const lost_output: u8 = 3
 
 fn read_sheet(folder: Path, sheet: Sheet) -> Text { io.read_text("{folder}/{sheet.file}") }
@@ -42,7 +43,8 @@ fn main() -> u8 {
     return complain(bad_old_plan, "the old module's plan can't be used: {rule.message}")
   }
 
-  io.write_stdout(report.render(nearest)) catch e {
+  plan = spread.across_zones(nearest)
+  io.write_stdout(report.render(nearest, plan)) catch e {
     return complain(lost_output, "the output is incomplete: {e}")
   }
 

@@ -2,21 +2,32 @@
 import unicode { Align }
 import ./exposure
 import ./plan { Plan }
+import ./spread
 
 type Row = List<Text>
 
-pub fn render(plan: Plan) -> Text {
-  var sections: List<Text> = [zone_losses(plan)]
-  sections.append(planting_lists(plan))
+pub fn render(nearest: Plan, plan: Plan) -> Text {
+  // The plan whose lists are printed is never the worse of the two.
+  proved require spread.harms_no_variety(nearest, plan)
+
+  var sections: List<Text> = [zone_losses(nearest, plan)]
+  sections.append(planting_lists(nearest, plan))
   sections.push(stock(plan))
   sections.join("\n")
 }
 
-fn zone_losses(plan: Plan) -> Text {
-  var rows = List<Row>()
-  for zone, name in plan.survey.zones { rows.push([name, "{exposure.losses(plan, zone)}"]) }
-  rows.push(["(exposed to any zone)", "{exposure.threatened(plan).size}"])
-  section("Varieties that one zone's loss would wipe out", rows, [:left, :right])
+fn zone_losses(nearest: Plan, plan: Plan) -> Text {
+  var rows: List<Row> = [["Zone lost", "Old plan", "New plan"]]
+  for zone, name in plan.survey.zones {
+    rows.push([name, "{exposure.losses(nearest, zone)}", "{exposure.losses(plan, zone)}"])
+  }
+
+  rows.push([
+    "(exposed to any zone)",
+    "{exposure.threatened(nearest).size}",
+    "{exposure.threatened(plan).size}",
+  ])
+  section("Varieties that one zone's loss would wipe out", rows, [:left, :right, :right])
     + unzoned_warning(plan)
 }
 
@@ -27,12 +38,15 @@ fn unzoned_warning(plan: Plan) -> Text {
 }
 
 // Returns a section for each community, with its plots in the order of the sheet.
-fn planting_lists(plan: Plan) -> List<Text> {
+fn planting_lists(nearest: Plan, plan: Plan) -> List<Text> {
   survey = plan.survey
   var rows_by_plot = List.filled(survey.plots.size, List<Row>())
   for id, allotment in plan.allotments {
-    for planting in allotment.plantings {
-      rows_by_plot[planting.plot].push([survey.varieties[id].name, "{planting.tubers}"])
+    for index, planting in allotment.plantings {
+      var row: Row = [survey.varieties[id].name, "{planting.tubers}"]
+      old_plot = nearest.allotments[id].plantings[index].plot
+      if old_plot != planting.plot { row.push("(old plan: {survey.plots[old_plot].name})") }
+      rows_by_plot[planting.plot].push(row)
     }
   }
 

@@ -1,28 +1,29 @@
 Varieties that one zone's loss would wipe out
-  Plateau frost          3
-  River blight           2
-  East hail              0
-  (exposed to any zone)  5
+  Zone lost              Old plan  New plan
+  Plateau frost                 3         2
+  River blight                  2         1
+  East hail                     0         0
+  (exposed to any zone)         5         3
 
 Planting list for Amaru
   Hatun Pampa: 24 of 24 tubers
     Puma Maki   10
     Ruk'i        8
     Yana Suytu   6
-  Qocha Pata: 24 of 24 tubers
-    Puma Maki   10
-    Ruk'i        8
-    Yana Suytu   6
+  Qocha Pata: 14 of 24 tubers
+    Ruk'i       8
+    Yana Suytu  6
 
 Planting list for Sacaca
   Mayu Pata: 11 of 11 tubers
-    Qachun Waqachi  10
-    Puka Huayro      1
+    Puma Maki    10  (old plan: Qocha Pata)
+    Puka Huayro   1
   Wayq'o: 10 of 10 tubers
     Qachun Waqachi  10
 
 Planting list for Paru Paru
-  Inti Moqo: 0 of 10 tubers
+  Inti Moqo: 10 of 10 tubers
+    Qachun Waqachi  10  (old plan: Mayu Pata)
 
 Seed stock
   Variety         Copies  Planted  Reserved  Stock
