@@ -33,3 +33,27 @@ test "plots that are in no zone are named" with scenarios {
     expect run_command(".").stdout.contains("so they count as safe: Mayu Pata, Inti Moqo\n")
   })
 }
+
+const variety_columns = "variety,stock,reserve,copies,min_altitude,max_altitude,latitude,longitude"
+
+test "a variety with no permission stays in reserve, and is listed as exposed" with scenarios {
+  with_example(() => {
+    write_file(
+      "varieties.csv",
+      "{variety_columns}\nPuka,9,1,2,3700,3900,0,0\nYana,9,1,1,3750,3750,0,0\n",
+    )
+    write_file("permissions.csv", "variety,community\nYana,Sacaca\n")
+    lines = run_command(".").stdout.lines().map(line => line.words().list().join(" "))
+    expect lines.has("Puka (not planted) needs permission for Sacaca or Paru Paru")
+    expect lines.has("Puka 0 of 2 0 9 9")
+    expect lines.has("Yana River blight only one copy was asked for")
+  })
+}
+
+test "a season with no varieties" with scenarios {
+  with_example(() => {
+    write_file("varieties.csv", variety_columns)
+    write_file("permissions.csv", "variety,community")
+    expect run_command(".").stdout.contains("No variety is still exposed.\n")
+  })
+}

@@ -1,6 +1,7 @@
 // Lays out what the command prints.
 import unicode { Align }
 import ./exposure
+import ./obstacles { Obstacle }
 import ./plan { Plan }
 import ./spread
 
@@ -10,7 +11,7 @@ pub fn render(nearest: Plan, plan: Plan) -> Text {
   // The plan whose lists are printed is never the worse of the two.
   proved require spread.harms_no_variety(nearest, plan)
 
-  var sections: List<Text> = [zone_losses(nearest, plan)]
+  var sections: List<Text> = [zone_losses(nearest, plan), still_exposed(plan)]
   sections.append(planting_lists(nearest, plan))
   sections.push(stock(plan))
   sections.join("\n")
@@ -35,6 +36,43 @@ fn unzoned_warning(plan: Plan) -> Text {
   names = plan.survey.plots.filter(plot => plot.zones.is_empty()).map(plot => plot.name)
   if names.is_empty() { return "" }
   "  These plots are in no zone, so they count as safe: {names.join(", ")}\n"
+}
+
+fn still_exposed(plan: Plan) -> Text {
+  var rows = List<Row>()
+  for id, variety in plan.survey.varieties {
+    plantings = plan.allotments[id].plantings
+    if plantings.is_empty() {
+      rows.push([
+        variety.name,
+        "(not planted)",
+        explain(obstacles.why_unplanted(plan, id), "for it"),
+      ])
+    }
+
+    for zone in exposure.threats(plantings, plan.survey.plots) {
+      why = explain(obstacles.why_confined(plan, id, zone), "for a safe copy")
+      rows.push([variety.name, plan.survey.zones[zone], why])
+    }
+  }
+
+  if rows.is_empty() {
+    "No variety is still exposed.\n"
+  } else {
+    section("Varieties still exposed", rows, [])
+  }
+}
+
+fn explain(obstacle: Obstacle, purpose: Str) -> Text {
+  match obstacle {
+    :no_seed => "there's no seed beyond the reserve"
+    :one_tuber => "there's only one tuber to plant"
+    :one_copy_asked => "only one copy was asked for"
+    :no_suitable_plot => "there's no plot at the right altitude {purpose}"
+    :needs_permission(communities) => "needs permission for {communities.join(" or ")}"
+    :no_room => "no room was found {purpose}"
+    :spare_seed(plot) => "some of its spare seed would now fit in {plot}"
+  }
 }
 
 // Returns a section for each community, with its plots in the order of the sheet.

@@ -5,6 +5,11 @@ Varieties that one zone's loss would wipe out
   East hail                     0         0
   (exposed to any zone)         5         3
 
+Varieties still exposed
+  Ruk'i        Plateau frost  there's no plot at the right altitude for a safe copy
+  Yana Suytu   Plateau frost  needs permission for Sacaca or Paru Paru
+  Puka Huayro  River blight   there's only one tuber to plant
+
 Planting list for Amaru
   Hatun Pampa: 24 of 24 tubers
     Puma Maki   10

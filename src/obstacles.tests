@@ -1,0 +1,25 @@
+import ./fixtures { allotment_of, blight, frost, plan_of, plot_of }
+
+fn obstacle_with(other: Plot, tubers: Size = 8) -> Obstacle {
+  why_confined(plan_of([plot_of(8, [frost]), other], [allotment_of([(0, tubers)])]), 0, frost)
+}
+
+test "why a variety has no copy outside a zone" {
+  expect obstacle_with(plot_of(8, [blight]), tubers: 1) == :one_tuber
+  expect obstacle_with(plot_of(8, [frost])) == :no_suitable_plot
+  expect obstacle_with(plot_of(0, [blight])) == :no_suitable_plot
+  expect obstacle_with(plot_of(8, [blight], "Sacaca", altitude: 0)) == :no_suitable_plot
+  expect obstacle_with(plot_of(8, [blight], "Sacaca")) == :needs_permission(["Sacaca"])
+  expect obstacle_with(plot_of(1, [blight])) == :no_room
+}
+
+test "why a variety isn't planted" {
+  plan = plan_of([plot_of(8)], [allotment_of([(0, 8)]), allotment_of([]), allotment_of([], 5)])
+  expect why_unplanted(plan, 1) == :no_seed
+  expect why_unplanted(plan, 2) == :no_room
+}
+
+test "room that has come free is pointed out" {
+  plan = plan_of([plot_of(8)], [allotment_of([(0, 7)]), allotment_of([], 5)])
+  expect why_unplanted(plan, 1) == :spare_seed("Pampa")
+}
