@@ -1,4 +1,5 @@
 import ./fixtures { allotment_of, blight, frost, hail, plan_of, plot_of }
+import ./plan { Planting }
 import ./survey { PlotId }
 
 // Returns each variety's plots after spreading.
@@ -54,4 +55,78 @@ test "three varieties move in a ring when no two can swap" {
   suitable = [Set<PlotId>.of([0, 1, 2]), Set<PlotId>.of([4, 2, 3]), Set<PlotId>.of([4, 3, 1])]
   nearest = Plan.checked(loose.survey, suitable, loose.allotments)
   expect plots_of(across_zones(nearest)) == [[0, 2], [4, 3], [4, 1]]
+}
+
+type Lot = Int where 1 <= it <= 3
+type Slack = Int where 0 <= it <= 2
+type Spot = Int where 0 <= it < 5
+
+data Field { is_in_zone: [Bool; 3], slack: Slack }
+data Seed { first: Spot, second: Spot, tubers: Lot, unsuitable: Spot }
+
+// Returns a plan whose plots are full, or nearly so.
+fn crowded_plan(fields: [Field], seeds: [Seed]) -> Plan {
+  var plots = fields.map(
+    field => plot_of(field.slack, [frost, blight, hail].filter(zone => field.is_in_zone[zone]))
+  )
+  var allotments = List<Allotment>(), suitable = List<Set<PlotId>>()
+  for seed in seeds {
+    spots = Set.of([seed.first, seed.second]).keys()
+    for spot in spots { plots[spot].capacity += seed.tubers }
+    allotments.push(Allotment {
+      plantings: spots.map(plot => Planting { plot, tubers: seed.tubers }),
+      reserved: 0,
+    })
+
+    var suits = Set<PlotId>()
+    for spot in 0..5 {
+      if spot != seed.unsuitable or spots.has(spot) { suits.add(spot) }
+    }
+
+    suitable.push(suits)
+  }
+
+  Plan.checked(plan_of(plots, allotments).survey, suitable, allotments)
+}
+
+// The model: does this rearrangement keep the rules, save a variety from a zone and expose none?
+fn is_better(plan: Plan, other: [Allotment]) -> Bool {
+  plots = plan.survey.plots
+  var room: List<Int> = plots.map(plot => Int(plot.capacity)), saves_one = false
+  for id, allotment in other {
+    var used = Set<PlotId>()
+    for planting in allotment.plantings {
+      room[planting.plot] -= planting.tubers
+      if not used.add(planting.plot) or not plan.suitable[id].has(planting.plot) { return false }
+    }
+
+    for zone in [frost, blight, hail] {
+      survived = plan.allotments[id].plantings.any(each => not plots[each.plot].zones.has(zone))
+      survives = allotment.plantings.any(each => not plots[each.plot].zones.has(zone))
+      if survived and not survives { return false }
+      if survives and not survived { saves_one = true }
+    }
+  }
+
+  saves_one and room.all(left => left >= 0)
+}
+
+test "no single move or swap that would help is left" (fields: [Field; 5], seeds: [Seed; 5]) {
+  plan = across_zones(crowded_plan(fields, seeds))
+  for id, allotment in plan.allotments {
+    for index, planting in allotment.plantings {
+      for to in 0..5 {
+        var moved = copy plan.allotments
+        moved[id].plantings[index].plot = to
+        expect not is_better(plan, moved)
+
+        for partner, other in plan.allotments {
+          at = other.plantings.find_where(each => each.plot == to) else continue
+          var swapped = copy moved
+          swapped[partner].plantings[at].plot = planting.plot
+          expect not is_better(plan, swapped)
+        }
+      }
+    }
+  }
 }
