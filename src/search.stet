@@ -5,10 +5,10 @@
 // is breadth first, so that few plantings are disturbed.
 import ./exposure
 import ./plan { Move, Plan }
-import ./survey { PlotId, VarietyId }
+import ./survey { PlotId, Positive, VarietyId }
 
 // The planting at `index` in a variety's allotment.
-data Resident { variety: VarietyId, index: Size }
+data Resident { variety: VarietyId, index: Size, tubers: Positive }
 
 // Indexes of one plan. Pass each exchange that's made in it to `record`.
 pub type Search {
@@ -30,7 +30,7 @@ pub fn Search.new(plan: Plan) -> Search {
 
     search.allowed.push(allowed)
     for index, planting in allotment.plantings {
-      search.residents[planting.plot].push(Resident { variety, index })
+      search.residents[planting.plot].push(Resident { variety, index, tubers: planting.tubers })
     }
   }
 
@@ -39,7 +39,7 @@ pub fn Search.new(plan: Plan) -> Search {
 
 pub fn Search.record(edit self, moves: [Move]) {
   for move in moves {
-    moved = Resident { variety: move.variety, index: move.index }
+    moved = Resident { variety: move.variety, index: move.index, tubers: move.tubers }
     @residents[move.from].retain(resident => resident != moved)
     @residents[move.to].push(moved)
   }
@@ -51,7 +51,7 @@ pub fn Search.find_exchange(self, plan: Plan, variety: VarietyId) -> List<Move>?
 
   // The old module plants the nearest copy first, so on a tie that one stays.
   for index in reverse 0..plantings.size {
-    escapes = @safe_moves(plan, Resident { variety, index })
+    escapes = @safe_moves(plan, Resident { variety, index, tubers: plantings[index].tubers })
       .filter(move => exposure.removes_a_threat(move, plantings, plan.survey.plots))
     found = @make_room_for_one(plan, escapes) else continue
     if shortest is some(known) and known.size <= found.size { continue }
@@ -63,11 +63,11 @@ pub fn Search.find_exchange(self, plan: Plan, variety: VarietyId) -> List<Move>?
 
 // Returns the moves that this planting could make if there were room.
 fn Search.safe_moves(self, plan: Plan, resident: Resident) -> List<Move> {
-  Resident { variety, index } = resident
+  Resident { variety, index, tubers } = resident
   plantings = plan.allotments[variety].plantings
   var moves = List<Move>()
   for to in @allowed[variety] {
-    move = Move { variety, index, tubers: plantings[index].tubers, from: plantings[index].plot, to }
+    move = Move { variety, index, tubers, from: plantings[index].plot, to }
     if plantings.all(planting => planting.plot != to)
         and exposure.adds_no_threat(move, plantings, plan.survey.plots) {
       moves.push(move)
@@ -86,19 +86,47 @@ fn Search.make_room_for_one(self, plan: Plan, escapes: [Move]) -> List<Move>? {
   }
 
   while frontier.chains.pop_front() is some(chain) {
-    crowded = chain[chain.size - 1].to
-    excess = -plan.room_after(chain, crowded)
-    for resident in @residents[crowded] {
-      if chain.any(move => move.variety == resident.variety) { continue }
-      for move in @safe_moves(plan, resident) {
-        if move.tubers < excess { break }
-        if fits(plan, chain, move) { return chain + [move] }
-        frontier.offer(chain, move)
-      }
+    if @displace_one(plan, chain, edit frontier) is some(moves) { return moves }
+    if @displace_several(plan, chain) is some(moves) { return moves }
+  }
+
+  none
+}
+
+// Ends the chain by moving one planting to where there's room. The moves that would displace yet
+// another go to the frontier.
+fn Search.displace_one(self, plan: Plan, chain: [Move], edit frontier: Frontier) -> List<Move>? {
+  crowded = chain[chain.size - 1].to
+  excess = -plan.room_after(chain, crowded)
+  for resident in @residents[crowded] {
+    if resident.tubers < excess or resident.has_variety_in(chain) { continue }
+    for move in @safe_moves(plan, resident) {
+      if fits(plan, chain, move) { return chain + [move] }
+      frontier.offer(chain, move)
     }
   }
 
   none
+}
+
+// Ends the chain by moving plantings that are each too small to make the room alone.
+fn Search.displace_several(self, plan: Plan, chain: [Move]) -> List<Move>? {
+  crowded = chain[chain.size - 1].to
+  excess = -plan.room_after(chain, crowded)
+  var moves = copy chain
+  for resident in @residents[crowded] {
+    if resident.tubers >= excess or resident.has_variety_in(moves) { continue }
+    choices = @safe_moves(plan, resident)
+    move = choices.first_where(choice => fits(plan, moves, choice)) else continue
+    moves.push(move)
+    if plan.room_after(moves, crowded) >= 0 { return moves }
+  }
+
+  none
+}
+
+fn Resident.has_variety_in(self, moves: [Move]) -> Bool {
+  moves.any(move => move.variety == @variety)
 }
 
 fn fits(plan: Plan, chain: [Move], move: Move) -> Bool {

@@ -57,6 +57,12 @@ test "three varieties move in a ring when no two can swap" {
   expect plots_of(across_zones(nearest)) == [[0, 2], [4, 3], [4, 1]]
 }
 
+test "a large planting trades places with two small ones" {
+  plots = [plot_of(4, [frost]), plot_of(4, [frost]), plot_of(4, [blight]), plot_of(2, [hail])]
+  small = allotment_of([(2, 2), (3, 1)])
+  expect spread_plots(plots, [in_first_two(), small, small]) == [[0, 2], [1, 3], [1, 3]]
+}
+
 type Lot = Int where 1 <= it <= 3
 type Slack = Int where 0 <= it <= 2
 type Spot = Int where 0 <= it < 5
