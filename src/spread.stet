@@ -2,7 +2,7 @@
 import ./exposure { wiped_out_count, wipes_out }
 import ./plan { Allotment, Move, Plan }
 import ./search { Search }
-import ./survey { Plot, ZoneId }
+import ./survey { Plot, VarietyId, ZoneId }
 
 // The variety keeps its reserve and the size of each copy, and survives every zone that it did.
 spec fn is_unharmed(before: Allotment, after: Allotment, plots: [Plot]) -> Bool {
@@ -34,6 +34,8 @@ pub fn across_zones(nearest: Plan) -> Plan {
     count_never_rises(nearest.allotments, result.allotments, nearest.survey.plots, zone)
   }
 
+  order = by_priority(nearest)
+
   // Each exchange removes a threat and adds none, so this ends. One can clear the way for a variety
   // that was stuck, so it takes several passes.
   var plan = nearest, search = Search.new(nearest), is_improving = true
@@ -41,7 +43,7 @@ pub fn across_zones(nearest: Plan) -> Plan {
     invariant harms_no_variety(nearest, plan)
 
     is_improving = false
-    for variety in 0..nearest.allotments.size {
+    for variety in order {
       invariant harms_no_variety(nearest, plan)
 
       moves = search.find_exchange(plan, variety) else continue
@@ -54,6 +56,20 @@ pub fn across_zones(nearest: Plan) -> Plan {
   }
 
   plan
+}
+
+// Room outside a zone may be scarce, and it saves the most varieties if those with the smallest
+// plantings get it first. A lone copy goes last, since it can shed a threat but is still exposed.
+fn by_priority(plan: Plan) -> List<VarietyId> {
+  var planted = List<VarietyId>()
+  for id, allotment in plan.allotments {
+    if not allotment.plantings.is_empty() { planted.push(id) }
+  }
+
+  planted.sorted_by(id => {
+    copies = plan.allotments[id].plantings.size
+    (copies == 1, plan.allotments[id].planted() / copies)
+  })
 }
 
 // The search isn't proved, so what it proposes is checked, here and in `exchange`.

@@ -63,6 +63,12 @@ test "a large planting trades places with two small ones" {
   expect spread_plots(plots, [in_first_two(), small, small]) == [[0, 2], [1, 3], [1, 3]]
 }
 
+test "scarce room goes where it saves the most varieties" {
+  plots = [plot_of(9, [frost, blight]), plot_of(8, [frost]), plot_of(4, [blight])]
+  (lone, small) = (allotment_of([(0, 1)]), allotment_of([(1, 2), (0, 2)]))
+  expect spread_plots(plots, [lone, in_first_two(), small, small]) == [[0], [0, 1], [1, 2], [1, 2]]
+}
+
 type Lot = Int where 1 <= it <= 3
 type Slack = Int where 0 <= it <= 2
 type Spot = Int where 0 <= it < 5
