@@ -4,44 +4,65 @@
 // turn. Such a list of moves is a chain, and only the plot at its end may be overfilled. The search
 // is breadth first, so that few plantings are disturbed.
 import ./exposure
-import ./plan { Move, Plan }
+import ./plan { Move, Plan, Planting }
 import ./survey { PlotId, Positive, VarietyId }
 
-// The planting at `index` in a variety's allotment.
-data Resident { variety: VarietyId, index: Size, tubers: Positive }
-
-// Indexes of one plan. Pass each exchange that's made in it to `record`.
-pub type Search {
-  allowed: List<List<PlotId>>,      // by variety
-  residents: List<List<Resident>>,  // by plot
+// The planting at `index` in a variety's allotment, and where it could safely go if there were
+// room.
+data Resident {
+  variety: VarietyId,
+  index: Size,
+  tubers: Positive,
+  plot: PlotId,
+  destinations: List<PlotId>,
 }
 
+fn Resident.new(plan: Plan, variety: VarietyId, index: Size) -> Resident {
+  plantings = plan.allotments[variety].plantings
+  Planting { plot, tubers } = plantings[index]
+  var resident = Resident { variety, index, tubers, plot, destinations: [] }
+  for to in 0..plan.survey.plots.size {
+    is_safe = plan.may_grow(variety, to)
+      and plantings.all(planting => planting.plot != to)
+      and exposure.adds_no_threat(resident.move_to(to), plantings, plan.survey.plots)
+    if is_safe { resident.destinations.push(to) }
+  }
+
+  resident
+}
+
+fn Resident.move_to(self, to: PlotId) -> Move {
+  Move { variety: @variety, index: @index, tubers: @tubers, from: @plot, to }
+}
+
+fn Resident.has_variety_in(self, moves: [Move]) -> Bool {
+  moves.any(move => move.variety == @variety)
+}
+
+// A plan's plantings, by plot. Pass each exchange to `record` once it's made.
+pub type Search { residents: List<List<Resident>> }
+
 pub fn Search.new(plan: Plan) -> Search {
-  var search = Search {
-    allowed: [],
-    residents: List.filled(plan.survey.plots.size, List<Resident>()),
-  }
-
-  for variety, allotment in plan.allotments {
-    var allowed = List<PlotId>()
-    for plot in 0..plan.survey.plots.size {
-      if plan.may_grow(variety, plot) { allowed.push(plot) }
-    }
-
-    search.allowed.push(allowed)
-    for index, planting in allotment.plantings {
-      search.residents[planting.plot].push(Resident { variety, index, tubers: planting.tubers })
-    }
-  }
-
+  var search = Search { residents: List.filled(plan.survey.plots.size, List<Resident>()) }
+  for variety in 0..plan.allotments.size { search.add_residents(plan, variety) }
   search
 }
 
-pub fn Search.record(edit self, moves: [Move]) {
+fn Search.add_residents(edit self, plan: Plan, variety: VarietyId) {
+  for index, planting in plan.allotments[variety].plantings {
+    @residents[planting.plot].push(Resident.new(plan, variety, index))
+  }
+}
+
+pub fn Search.record(edit self, plan: Plan, moves: [Move]) {
+  // Moving one copy changes where the variety's other copies can go, so they're all replaced.
   for move in moves {
-    moved = Resident { variety: move.variety, index: move.index, tubers: move.tubers }
-    @residents[move.from].retain(resident => resident != moved)
-    @residents[move.to].push(moved)
+    plots = plan.allotments[move.variety].plantings.map(planting => planting.plot) + [move.from]
+    for plot in plots {
+      @residents[plot].retain(resident => resident.variety != move.variety)
+    }
+
+    @add_residents(plan, move.variety)
   }
 }
 
@@ -50,8 +71,11 @@ pub fn Search.find_exchange(self, plan: Plan, variety: VarietyId) -> List<Move>?
   var shortest: List<Move>? = none
 
   // The old module plants the nearest copy first, so on a tie that one stays.
-  for index in reverse 0..plantings.size {
-    escapes = @safe_moves(plan, Resident { variety, index, tubers: plantings[index].tubers })
+  for planting in reverse plantings {
+    resident = @residents[planting.plot].first_where(each => each.variety == variety)
+      else panic("every planting is a resident of its plot")
+    escapes = resident.destinations
+      .map(to => resident.move_to(to))
       .filter(move => exposure.removes_a_threat(move, plantings, plan.survey.plots))
     found = @make_room_for_one(plan, escapes) else continue
     if shortest is some(known) and known.size <= found.size { continue }
@@ -61,25 +85,9 @@ pub fn Search.find_exchange(self, plan: Plan, variety: VarietyId) -> List<Move>?
   shortest
 }
 
-// Returns the moves that this planting could make if there were room.
-fn Search.safe_moves(self, plan: Plan, resident: Resident) -> List<Move> {
-  Resident { variety, index, tubers } = resident
-  plantings = plan.allotments[variety].plantings
-  var moves = List<Move>()
-  for to in @allowed[variety] {
-    move = Move { variety, index, tubers, from: plantings[index].plot, to }
-    if plantings.all(planting => planting.plot != to)
-        and exposure.adds_no_threat(move, plantings, plan.survey.plots) {
-      moves.push(move)
-    }
-  }
-
-  moves
-}
-
 // Returns an exchange that begins with one of these moves.
 fn Search.make_room_for_one(self, plan: Plan, escapes: [Move]) -> List<Move>? {
-  var frontier = Frontier {}
+  var frontier = Frontier { smallest_arrival: List<Int?>.filled(plan.survey.plots.size, none) }
   for move in escapes {
     if fits(plan, [], move) { return [move] }
     frontier.offer([], move)
@@ -100,7 +108,8 @@ fn Search.displace_one(self, plan: Plan, chain: [Move], edit frontier: Frontier)
   excess = -plan.room_after(chain, crowded)
   for resident in @residents[crowded] {
     if resident.tubers < excess or resident.has_variety_in(chain) { continue }
-    for move in @safe_moves(plan, resident) {
+    for to in resident.destinations {
+      move = resident.move_to(to)
       if fits(plan, chain, move) { return chain + [move] }
       frontier.offer(chain, move)
     }
@@ -116,17 +125,13 @@ fn Search.displace_several(self, plan: Plan, chain: [Move]) -> List<Move>? {
   var moves = copy chain
   for resident in @residents[crowded] {
     if resident.tubers >= excess or resident.has_variety_in(moves) { continue }
-    choices = @safe_moves(plan, resident)
-    move = choices.first_where(choice => fits(plan, moves, choice)) else continue
-    moves.push(move)
+    to = resident.destinations.first_where(plot => fits(plan, moves, resident.move_to(plot)))
+      else continue
+    moves.push(resident.move_to(to))
     if plan.room_after(moves, crowded) >= 0 { return moves }
   }
 
   none
-}
-
-fn Resident.has_variety_in(self, moves: [Move]) -> Bool {
-  moves.any(move => move.variety == @variety)
 }
 
 fn fits(plan: Plan, chain: [Move], move: Move) -> Bool {
@@ -134,12 +139,12 @@ fn fits(plan: Plan, chain: [Move], move: Move) -> Bool {
 }
 
 // The chains that are still to be followed.
-type Frontier { chains: Deque<List<Move>> = Deque(), smallest_arrival: Map<PlotId, Int> = Map() }
+type Frontier { chains: Deque<List<Move>> = Deque(), smallest_arrival: List<Int?> }
 
 // A plot is only visited again by a smaller planting, which is easier to make room for. That keeps
 // the search from growing exponentially, at the cost of missing some exchanges.
 fn Frontier.offer(edit self, chain: [Move], move: Move) {
-  if @smallest_arrival.get(move.to) is some(tubers) and tubers <= move.tubers { return }
+  if @smallest_arrival[move.to] is some(tubers) and tubers <= move.tubers { return }
   @smallest_arrival[move.to] = move.tubers
   @chains.push_back(chain + [move])
 }

@@ -50,7 +50,7 @@ pub fn across_zones(nearest: Plan) -> Plan {
 
       // allow(slow-guard): an exchange has only a few moves.
       exchange_safely(edit plan, moves)
-      search.record(moves)
+      search.record(plan, moves)
       is_improving = true
     }
   }

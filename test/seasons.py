@@ -119,6 +119,11 @@ def main():
     print(f"exposed varieties fell from {len(before)} to {len(after)}")
     assert len(after) < len(before) / 2
 
+    # The search is slowest when one zone covers most plots, and thousands of varieties can't get out.
+    season = invent(0, variety_count=4000, plot_count=600, community_count=30, room=1.2)
+    season.zones["drought"] = {name for n, name in enumerate(season.plots) if n % 30 >= 4}
+    audit(season)
+
 
 if __name__ == "__main__":
     main()
