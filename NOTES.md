@@ -16,3 +16,10 @@
 6. Spreading never costs a variety a copy or a planted tuber, and never touches its reserve.
 
 ## Other rules
+- The old module splits a variety's seed evenly among its copies, and gives every variety a first copy before any gets a second. Varieties with the fewest permitted, suitable plots go first.
+- A copy goes to the nearest plot that holds all of it, or else as much as fits goes to the roomiest. Seed that finds no room is added to the reserve.
+- Both ends of a variety's range of altitudes are suitable.
+- When room outside a zone is scarce, varieties with smaller plantings get it first, and those with one copy last.
+- A planting moves only to get its variety out of a zone, or to make room for one that does. Exchanges take no account of distance.
+- Names match whatever their case, surrounding spaces or way of typing an accent. No two plots may share a name, even in different communities.
+- An unknown column is refused, and so is a row that names an unknown variety, an unknown plot or a community with no plot. A repeated row of permissions or zones is ignored.
