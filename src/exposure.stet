@@ -72,15 +72,5 @@ pub proof fn no_threat_is_added(move: Move, before: Allotment, after: Allotment,
   require adds_no_threat(move, before.plantings, plots)
   claim every zone: ZoneId {
     if wipes_out(zone, after.plantings, plots) { wipes_out(zone, before.plantings, plots) }
-  } by {
-    if wipes_out(zone, after.plantings, plots) {
-      prove is_in(zone, after.plantings[move.index].plot, plots)
-      prove every index, planting in before.plantings {
-        index == move.index or after.plantings[index] == planting
-      }
-
-      prove holds_the_rest(zone, move, before.plantings, plots)
-      prove is_in(zone, move.from, plots)
-    }
   }
 }

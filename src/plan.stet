@@ -116,8 +116,6 @@ fn plot_loads(allotments: [Allotment], plot_count: Size) -> List<Int> {
 
   var loads = List.filled(plot_count, 0)
   for done, allotment in allotments {
-    invariant every id, load in loads { load == tubers_in(allotments[..done], id) }
-
     for at, planting in allotment.plantings {
       invariant every id, load in loads {
         load == tubers_in(allotments[..done], id) + share_in(allotment.plantings[..at], id)

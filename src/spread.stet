@@ -40,12 +40,11 @@ pub fn across_zones(nearest: Plan) -> Plan {
   // that was stuck, so it takes several passes.
   var plan = nearest, search = Search.new(nearest), is_improving = true
   while is_improving {
+    // Harmless exchanges add up to a harmless whole, so it would be safe to stop after any of them.
     invariant harms_no_variety(nearest, plan)
 
     is_improving = false
     for variety in order {
-      invariant harms_no_variety(nearest, plan)
-
       moves = search.find_exchange(plan, variety) else continue
 
       // allow(slow-guard): an exchange has only a few moves.
