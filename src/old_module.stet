@@ -13,6 +13,10 @@ pub port OldModule {
 pub fn nearest_plan(survey: Survey) -> Plan {
   claim if succeeds { identical(result.survey, survey) }
 
+  // The plan that the new one is compared with is Python's own, and so is the altitude check.
+  claim if succeeds { OldModule.place returned result.allotments }
+  claim if succeeds { OldModule.suitable_plots returned result.suitable }
+
   suitable = OldModule.suitable_plots(survey.varieties, survey.plots)
   Plan.checked(survey, suitable, OldModule.place(survey.varieties, survey.plots))
 }
