@@ -1,6 +1,6 @@
 // Tests a plan against the loss of each hazard zone.
 import ./plan { Allotment, Move, Plan, Planting, is_moved }
-import ./survey { Plot, PlotId, VarietyId, ZoneId }
+import ./survey { Plot, PlotId, ZoneId }
 
 // A zone's loss wipes out a planted variety if no copy grows outside the zone. A reserve doesn't
 // save it, since tubers don't keep until the next season.
@@ -14,6 +14,14 @@ spec fn is_in(zone: ZoneId, plot: PlotId, plots: [Plot]) -> Bool {
 
 pub spec fn wiped_out_count(plan: Plan, zone: ZoneId) -> Int {
   plan.allotments.count(allotment => wipes_out(zone, allotment.plantings, plan.survey.plots))
+}
+
+pub spec fn is_exposed(plantings: [Planting], plots: [Plot]) -> Bool {
+  any zone: ZoneId { wipes_out(zone, plantings, plots) }
+}
+
+pub spec fn exposed_count(plan: Plan) -> Int {
+  plan.allotments.count(allotment => is_exposed(allotment.plantings, plan.survey.plots))
 }
 
 // Returns the zones whose loss would wipe out a variety with these plantings.
@@ -34,20 +42,20 @@ pub fn losses(plan: Plan, zone: ZoneId) -> Int {
   plan.allotments.count(allotment => threats(allotment.plantings, plan.survey.plots).has(zone))
 }
 
-// Returns the varieties that the loss of some one zone would wipe out.
-pub fn threatened(plan: Plan) -> List<VarietyId> {
-  claim every id, allotment in plan.allotments {
-    result.has(id) == any zone: ZoneId { wipes_out(zone, allotment.plantings, plan.survey.plots) }
-  }
+// Returns how many varieties the loss of some one zone would wipe out, counting each once.
+pub fn total_exposed(plan: Plan) -> Int {
+  claim result == exposed_count(plan)
 
-  var found = List<VarietyId>()
-  for id, allotment in plan.allotments {
-    zones = threats(allotment.plantings, plan.survey.plots)
-    prove zones.is_empty() or zones.has(zones[0])
-    if not zones.is_empty() { found.push(id) }
-  }
+  plan.allotments.count(allotment => is_threatened(allotment.plantings, plan.survey.plots))
+}
 
-  found
+fn is_threatened(plantings: [Planting], plots: [Plot]) -> Bool {
+  proved require every planting in plantings { planting.plot < plots.size }
+  claim result == is_exposed(plantings, plots)
+
+  zones = threats(plantings, plots)
+  prove zones.is_empty() or zones.has(zones[0])
+  not zones.is_empty()
 }
 
 // Returns whether the move leaves its variety exposed to no zone that it would have survived.

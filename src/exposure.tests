@@ -13,5 +13,7 @@ test "a zone wipes out the planted varieties that have no copy outside it" {
   expect plan.allotments.map(allotment => threats(allotment.plantings, plots))
     == [[frost], [], [frost, hail], [], []]
   expect [frost, blight, hail].map(zone => losses(plan, zone)) == [2, 0, 1]
-  expect threatened(plan) == [0, 2]
+  expect plan.allotments.map(allotment => is_threatened(allotment.plantings, plots))
+    == [true, false, true, false, false]
+  expect total_exposed(plan) == 2  // The variety that two zones threaten counts once.
 }

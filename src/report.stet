@@ -25,8 +25,8 @@ fn zone_losses(nearest: Plan, plan: Plan) -> Text {
 
   rows.push([
     "(exposed to any zone)",
-    "{exposure.threatened(nearest).size}",
-    "{exposure.threatened(plan).size}",
+    "{exposure.total_exposed(nearest)}",
+    "{exposure.total_exposed(plan)}",
   ])
   section("Varieties that one zone's loss would wipe out", rows, [:left, :right, :right])
     + unzoned_warning(plan)

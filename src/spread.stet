@@ -1,5 +1,5 @@
 // The new placement stage, which exchanges plantings until it finds no more that help.
-import ./exposure { wiped_out_count, wipes_out }
+import ./exposure { exposed_count, is_exposed, wiped_out_count, wipes_out }
 import ./plan { Allotment, Move, Plan }
 import ./search { Search }
 import ./survey { Plot, VarietyId, ZoneId }
@@ -32,6 +32,11 @@ pub fn across_zones(nearest: Plan) -> Plan {
     wiped_out_count(result, zone) <= wiped_out_count(nearest, zone)
   } by {
     count_never_rises(nearest.allotments, result.allotments, nearest.survey.plots, zone)
+  }
+
+  // Nor does the number that are exposed to any zone.
+  claim exposed_count(result) <= exposed_count(nearest) by {
+    total_never_rises(nearest.allotments, result.allotments, nearest.survey.plots)
   }
 
   order = by_priority(nearest)
@@ -100,5 +105,16 @@ proof fn count_never_rises(before: [Allotment], after: [Allotment], plots: [Plot
 
   if after.size > 0 {
     count_never_rises(before[..before.size - 1], after[..after.size - 1], plots, zone)
+  }
+}
+
+proof fn total_never_rises(before: [Allotment], after: [Allotment], plots: [Plot]) {
+  require after.size == before.size
+  require every id, allotment in after { is_unharmed(before[id], allotment, plots) }
+  claim after.count(allotment => is_exposed(allotment.plantings, plots))
+    <= before.count(allotment => is_exposed(allotment.plantings, plots))
+
+  if after.size > 0 {
+    total_never_rises(before[..before.size - 1], after[..after.size - 1], plots)
   }
 }
