@@ -1,5 +1,5 @@
+import ./drawn { Season }
 import ./fixtures { allotment_of, blight, frost, hail, plan_of, plot_of }
-import ./plan { Planting }
 import ./survey { PlotId }
 
 // Returns each variety's plots after spreading.
@@ -69,38 +69,6 @@ test "scarce room goes where it saves the most varieties" {
   expect spread_plots(plots, [lone, in_first_two(), small, small]) == [[0], [0, 1], [1, 2], [1, 2]]
 }
 
-type Lot = Int where 1 <= it <= 3
-type Slack = Int where 0 <= it <= 2
-type Spot = Int where 0 <= it < 5
-
-data Field { is_in_zone: [Bool; 3], slack: Slack }
-data Seed { first: Spot, second: Spot, tubers: Lot, unsuitable: Spot }
-
-// Returns a plan whose plots are full, or nearly so.
-fn crowded_plan(fields: [Field], seeds: [Seed]) -> Plan {
-  var plots = fields.map(
-    field => plot_of(field.slack, [frost, blight, hail].filter(zone => field.is_in_zone[zone]))
-  )
-  var allotments = List<Allotment>(), suitable = List<Set<PlotId>>()
-  for seed in seeds {
-    spots = Set.of([seed.first, seed.second]).keys()
-    for spot in spots { plots[spot].capacity += seed.tubers }
-    allotments.push(Allotment {
-      plantings: spots.map(plot => Planting { plot, tubers: seed.tubers }),
-      reserved: 0,
-    })
-
-    var suits = Set<PlotId>()
-    for spot in 0..5 {
-      if spot != seed.unsuitable or spots.has(spot) { suits.add(spot) }
-    }
-
-    suitable.push(suits)
-  }
-
-  Plan.checked(plan_of(plots, allotments).survey, suitable, allotments)
-}
-
 // The model: does this rearrangement keep the rules, save a variety from a zone and expose none?
 fn is_better(plan: Plan, other: [Allotment]) -> Bool {
   plots = plan.survey.plots
@@ -110,6 +78,9 @@ fn is_better(plan: Plan, other: [Allotment]) -> Bool {
     for planting in allotment.plantings {
       room[planting.plot] -= planting.tubers
       if not used.add(planting.plot) or not plan.suitable[id].has(planting.plot) { return false }
+      if not plan.survey.varieties[id].permitted.has(plots[planting.plot].community) {
+        return false
+      }
     }
 
     for zone in [frost, blight, hail] {
@@ -123,11 +94,11 @@ fn is_better(plan: Plan, other: [Allotment]) -> Bool {
   saves_one and room.all(left => left >= 0)
 }
 
-test "no single move or swap that would help is left" (fields: [Field; 5], seeds: [Seed; 5]) {
-  plan = across_zones(crowded_plan(fields, seeds))
+test "no single move or swap that would help is left" (season: Season) {
+  plan = across_zones(season.plan())
   for id, allotment in plan.allotments {
     for index, planting in allotment.plantings {
-      for to in 0..5 {
+      for to in 0..plan.survey.plots.size {
         var moved = copy plan.allotments
         moved[id].plantings[index].plot = to
         expect not is_better(plan, moved)

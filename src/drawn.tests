@@ -1,0 +1,72 @@
+// Seasons for tests to draw. They're small and crowded, so that varieties compete for room.
+import ./fixtures { blight, frost, hail, plot_of, variety_of }
+import ./plan { Allotment, Plan, Planting }
+import ./survey { Plot, PlotId, Survey, Variety }
+
+const plot_count = 6
+
+type Spot = Int where 0 <= it < plot_count
+type Lot = Int where 1 <= it <= 5
+type Slack = Int where 0 <= it <= 2
+type Copies = Int where 1 <= it <= 4
+type Community = amaru | sacaca | paru_paru
+
+data Field { community: Community, is_in_zone: [Bool; 3], slack: Slack }
+
+// The first `copies` lots are planted, apart from any that repeats a plot. A variety is always
+// permitted and suitable where it starts.
+data Seed { lots: [(Spot, Lot); 4], copies: Copies, forbidden: Community?, unsuitable: Spot }
+
+pub type Season { fields: [Field; plot_count], seeds: [Seed; 7] }
+
+// Returns a plan whose plots are full, or nearly so.
+pub fn Season.plan(self) -> Plan {
+  var plots = @fields.map(field => {
+    zones = [frost, blight, hail].filter(zone => field.is_in_zone[zone])
+    plot_of(field.slack, zones, field.community.name)
+  })
+
+  var varieties = List<Variety>(), allotments = List<Allotment>(), suitable = List<Set<PlotId>>()
+  for seed in @seeds {
+    allotment = Allotment { plantings: seed.plantings(), reserved: 0 }
+    for planting in allotment.plantings { plots[planting.plot].capacity += planting.tubers }
+    varieties.push(Variety { ..variety_of(allotment.planted()), permitted: seed.permitted(plots) })
+    suitable.push(seed.suitable())
+    allotments.push(allotment)
+  }
+
+  Plan.checked(
+    Survey { varieties, plots, zones: ["Frost", "Blight", "Hail"] },
+    suitable,
+    allotments,
+  )
+}
+
+fn Seed.plantings(self) -> List<Planting> {
+  var plantings = List<Planting>()
+  for (plot, tubers) in @lots[..@copies] {
+    if plantings.all(earlier => earlier.plot != plot) { plantings.push(Planting { plot, tubers }) }
+  }
+
+  plantings
+}
+
+fn Seed.permitted(self, plots: [Plot]) -> Set<Text> {
+  var permitted = Set<Text>()
+  for community in Community.all {
+    if community != @forbidden { permitted.add(community.name) }
+  }
+
+  for planting in @plantings() { permitted.add(plots[planting.plot].community) }
+  permitted
+}
+
+fn Seed.suitable(self) -> Set<PlotId> {
+  var suitable = Set<PlotId>()
+  for spot in 0..plot_count {
+    if spot != @unsuitable { suitable.add(spot) }
+  }
+
+  for planting in @plantings() { suitable.add(planting.plot) }
+  suitable
+}
