@@ -144,6 +144,11 @@ pub fn Plan.room_after(self, moves: [Move], plot: PlotId) -> Int {
   @survey.plots[plot].capacity - @loads[plot] - moves.sum(move => move.change_to(plot))
 }
 
+// Returns whether this one of the moves could be left out, and its plot would still not overflow.
+pub fn Plan.has_room_to_stay(self, moves: [Move], move: Move) -> Bool {
+  @room_after(moves, move.from) >= move.tubers
+}
+
 fn Move.change_to(self, plot: Int) -> Int {
   (if @to == plot { @tubers } else { 0 }) - (if @from == plot { @tubers } else { 0 })
 }

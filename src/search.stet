@@ -77,7 +77,8 @@ pub fn Search.find_exchange(self, plan: Plan, variety: VarietyId) -> List<Move>?
     escapes = resident.destinations
       .map(to => resident.move_to(to))
       .filter(move => exposure.removes_a_threat(move, plantings, plan.survey.plots))
-    found = @make_room_for_one(plan, escapes) else continue
+    chain = @make_room_for_one(plan, escapes) else continue
+    found = without_needless_moves(plan, chain)
     if shortest is some(known) and known.size <= found.size { continue }
     shortest = found
   }
@@ -132,6 +133,16 @@ fn Search.displace_several(self, plan: Plan, chain: [Move]) -> List<Move>? {
   }
 
   none
+}
+
+// A later move can make so much room that an earlier one is no longer needed. The first move is the
+// escape, and always stays in.
+fn without_needless_moves(plan: Plan, take moves: List<Move>) -> List<Move> {
+  while moves[1..].find_where(move => plan.has_room_to_stay(moves, move)) is some(at) {
+    moves.remove(at + 1)
+  }
+
+  moves
 }
 
 fn fits(plan: Plan, chain: [Move], move: Move) -> Bool {

@@ -63,6 +63,13 @@ test "a large planting trades places with two small ones" {
   expect spread_plots(plots, [in_first_two(), small, small]) == [[0, 2], [1, 3], [1, 3]]
 }
 
+test "a small planting stays if larger ones make enough room without it" {
+  plots = [plot_of(4, [frost]), plot_of(5, [frost]), plot_of(5, [blight]), plot_of(3, [hail])]
+  (small, larger) = (allotment_of([(2, 1), (3, 1)]), allotment_of([(2, 2), (3, 1)]))
+  expect spread_plots(plots, [in_first_two(), small, larger, larger])
+    == [[0, 2], [2, 3], [1, 3], [1, 3]]
+}
+
 test "scarce room goes where it saves the most varieties" {
   plots = [plot_of(9, [frost, blight]), plot_of(8, [frost]), plot_of(4, [blight])]
   (lone, small) = (allotment_of([(0, 1)]), allotment_of([(1, 2), (0, 2)]))

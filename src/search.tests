@@ -1,0 +1,62 @@
+import ./drawn { Season }
+import ./fixtures { blight, frost, hail }
+import ./plan { Allotment }
+
+// The model of an exchange, which shares no code with the search.
+fn allotments_after(plan: Plan, moves: [Move]) -> List<Allotment> {
+  var allotments = copy plan.allotments
+  for move in moves {
+    allotments[move.variety].plantings[move.index].plot = move.to
+  }
+
+  allotments
+}
+
+fn overfills_a_plot(plan: Plan, moves: [Move]) -> Bool {
+  var room: List<Int> = plan.survey.plots.map(plot => Int(plot.capacity))
+  for allotment in allotments_after(plan, moves) {
+    for planting in allotment.plantings { room[planting.plot] -= planting.tubers }
+  }
+
+  room.any(left => left < 0)
+}
+
+fn zones_survived(plan: Plan, allotment: Allotment) -> Int {
+  [frost, blight, hail].count(zone => {
+    allotment.plantings.any(planting => not plan.survey.plots[planting.plot].zones.has(zone))
+  })
+}
+
+// Returns every exchange that keeps the first of these moves, and any choice of the others.
+fn parts_of(moves: [Move]) -> List<List<Move>> {
+  var parts: List<List<Move>> = [[moves[0]]]
+  for move in moves[1..] { parts += parts.map(part => part + [move]) }
+  parts
+}
+
+test "a planting moves only to leave a zone, or to make room for one that does" (season: Season) {
+  var plan = season.plan(), search = Search.new(plan)
+
+  // Each of a variety's three threats can take an exchange.
+  for _ in 0..3 {
+    for variety in 0..plan.allotments.size {
+      moves = search.find_exchange(plan, variety) else continue
+      expect moves[0].variety == variety
+      expect zones_survived(plan, allotments_after(plan, moves)[variety])
+        > zones_survived(plan, plan.allotments[variety])
+
+      // The escape wouldn't fit if any of the other moves were left out.
+      expect parts_of(moves).filter(part => not overfills_a_plot(plan, part)) == [moves]
+
+      plan.exchange(moves)
+      search.record(plan, moves)
+
+      // Nothing that it keeps is stale.
+      expect search.by_variety() == Search.new(plan).by_variety()
+    }
+  }
+}
+
+fn Search.by_variety(self) -> List<List<Resident>> {
+  @residents.map(residents => residents.sorted_by(resident => resident.variety))
+}
