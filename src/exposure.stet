@@ -82,3 +82,12 @@ pub proof fn no_threat_is_added(move: Move, before: Allotment, after: Allotment,
     if wipes_out(zone, after.plantings, plots) { wipes_out(zone, before.plantings, plots) }
   }
 }
+
+pub proof fn a_threat_is_removed(move: Move, before: Allotment, after: Allotment, plots: [Plot]) {
+  require move.to < plots.size, every planting in before.plantings { planting.plot < plots.size }
+  require is_moved(before, after, move)
+  require removes_a_threat(move, before.plantings, plots)
+  claim any zone in plots[move.from].zones {
+    wipes_out(zone, before.plantings, plots) and not wipes_out(zone, after.plantings, plots)
+  }
+}

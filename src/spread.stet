@@ -1,4 +1,6 @@
 // The new placement stage, which exchanges plantings until it finds no more that help.
+part proofs/spread
+
 import ./exposure { exposed_count, is_exposed, wiped_out_count, wipes_out }
 import ./plan { Allotment, Move, Plan }
 import ./search { Search }
@@ -24,6 +26,18 @@ pub spec fn harms_no_variety(before: Plan, after: Plan) -> Bool {
     }
 }
 
+spec fn saves_a_variety(before: Plan, after: Plan) -> Bool {
+  any id in 0..min(before.allotments.size, after.allotments.size) {
+    is_saved(before.allotments[id], after.allotments[id], before.survey.plots)
+  }
+}
+
+spec fn is_saved(before: Allotment, after: Allotment, plots: [Plot]) -> Bool {
+  any zone: ZoneId {
+    wipes_out(zone, before.plantings, plots) and not wipes_out(zone, after.plantings, plots)
+  }
+}
+
 pub fn across_zones(nearest: Plan) -> Plan {
   claim harms_no_variety(nearest, result)
 
@@ -39,21 +53,35 @@ pub fn across_zones(nearest: Plan) -> Plan {
     total_never_rises(nearest.allotments, result.allotments, nearest.survey.plots)
   }
 
+  // The old plan is kept unless the new one saves some variety from some zone.
+  claim result.allotments == nearest.allotments or saves_a_variety(nearest, result)
+
   order = by_priority(nearest)
 
-  // Each exchange removes a threat and adds none, so this ends. One can clear the way for a variety
-  // that was stuck, so it takes several passes.
+  // One exchange can clear the way for a variety that was stuck, so it takes several passes.
   var plan = nearest, search = Search.new(nearest), is_improving = true
   while is_improving {
     // Harmless exchanges add up to a harmless whole, so it would be safe to stop after any of them.
     invariant harms_no_variety(nearest, plan)
+    invariant plan.allotments == nearest.allotments or saves_a_variety(nearest, plan)
 
+    // Each exchange removes a threat and adds none, so this ends.
+    decreases total_threats(plan.allotments, nearest.survey.plots) + Int(is_improving)
+
+    spec threats_before = total_threats(plan.allotments, nearest.survey.plots)
     is_improving = false
     for variety in order {
+      invariant harms_no_variety(nearest, plan)
+      invariant plan.allotments == nearest.allotments or saves_a_variety(nearest, plan)
+      invariant total_threats(plan.allotments, nearest.survey.plots) + Int(is_improving)
+        <= threats_before
+
       moves = search.find_exchange(plan, variety) else continue
 
       // allow(slow-guard): an exchange has only a few moves.
+      spec before = plan
       exchange_safely(edit plan, moves)
+      proof threats_fall(before, plan)
       search.record(plan, moves)
       is_improving = true
     }
@@ -82,7 +110,16 @@ fn exchange_safely(edit plan: Plan, moves: [Move]) {
     exposure.adds_no_threat(move, plan.allotments[move.variety].plantings, plan.survey.plots)
   }
 
-  claim harms_no_variety(old plan, plan)
+  // The first move gets its variety out of a zone, and the others have to make room.
+  require moves.first() is some(escape)
+    and exposure.removes_a_threat(
+      escape,
+      plan.allotments[escape.variety].plantings,
+      plan.survey.plots,
+    )
+  require every move in moves[1..] { not plan.has_room_to_stay(moves, move) }
+
+  claim harms_no_variety(old plan, plan) and saves_a_variety(old plan, plan)
 
   spec before = plan.allotments
   spec plots = plan.survey.plots
@@ -92,29 +129,9 @@ fn exchange_safely(edit plan: Plan, moves: [Move]) {
   } by {
     exposure.no_threat_is_added(move, before[move.variety], plan.allotments[move.variety], plots)
   }
-}
 
-proof fn count_never_rises(before: [Allotment], after: [Allotment], plots: [Plot], zone: ZoneId) {
-  require after.size == before.size
-  require every id, allotment in after {
-    if wipes_out(zone, allotment.plantings, plots) { wipes_out(zone, before[id].plantings, plots) }
-  }
-
-  claim after.count(allotment => wipes_out(zone, allotment.plantings, plots))
-    <= before.count(allotment => wipes_out(zone, allotment.plantings, plots))
-
-  if after.size > 0 {
-    count_never_rises(before[..before.size - 1], after[..after.size - 1], plots, zone)
-  }
-}
-
-proof fn total_never_rises(before: [Allotment], after: [Allotment], plots: [Plot]) {
-  require after.size == before.size
-  require every id, allotment in after { is_unharmed(before[id], allotment, plots) }
-  claim after.count(allotment => is_exposed(allotment.plantings, plots))
-    <= before.count(allotment => is_exposed(allotment.plantings, plots))
-
-  if after.size > 0 {
-    total_never_rises(before[..before.size - 1], after[..after.size - 1], plots)
+  spec saved = moves[0].variety
+  prove is_saved(before[saved], plan.allotments[saved], plots) by {
+    exposure.a_threat_is_removed(moves[0], before[saved], plan.allotments[saved], plots)
   }
 }

@@ -1,0 +1,87 @@
+// The counting arguments behind spread's claims.
+part of spread
+
+proof fn count_never_rises(before: [Allotment], after: [Allotment], plots: [Plot], zone: ZoneId) {
+  require after.size == before.size
+  require every id, allotment in after {
+    if wipes_out(zone, allotment.plantings, plots) { wipes_out(zone, before[id].plantings, plots) }
+  }
+
+  claim after.count(allotment => wipes_out(zone, allotment.plantings, plots))
+    <= before.count(allotment => wipes_out(zone, allotment.plantings, plots))
+
+  if after.size > 0 {
+    count_never_rises(before[..before.size - 1], after[..after.size - 1], plots, zone)
+  }
+}
+
+proof fn total_never_rises(before: [Allotment], after: [Allotment], plots: [Plot]) {
+  require after.size == before.size
+  require every id, allotment in after { is_unharmed(before[id], allotment, plots) }
+  claim after.count(allotment => is_exposed(allotment.plantings, plots))
+    <= before.count(allotment => is_exposed(allotment.plantings, plots))
+
+  if after.size > 0 {
+    total_never_rises(before[..before.size - 1], after[..after.size - 1], plots)
+  }
+}
+
+// A number that falls with each exchange. A zone counts once for each of its plots, which does no
+// harm.
+spec fn total_threats(allotments: [Allotment], plots: [Plot]) -> Int {
+  claim result >= 0
+
+  allotments.sum(allotment => threats_among(zones_of(plots), allotment, plots))
+}
+
+spec fn zones_of(plots: [Plot]) -> [ZoneId] {
+  claim every plot in plots {
+    every zone in plot.zones { result.has(zone) }
+  }
+
+  plots.flat_map(plot => plot.zones)
+}
+
+spec fn threats_among(zones: [ZoneId], allotment: Allotment, plots: [Plot]) -> Int {
+  claim result >= 0
+
+  zones.count(zone => wipes_out(zone, allotment.plantings, plots))
+}
+
+proof fn threats_fall(before: Plan, after: Plan) {
+  require harms_no_variety(before, after), saves_a_variety(before, after)
+  claim total_threats(after.allotments, before.survey.plots)
+    < total_threats(before.allotments, before.survey.plots)
+
+  total_falls(before.allotments, after.allotments, before.survey.plots)
+}
+
+proof fn total_falls(before: [Allotment], after: [Allotment], plots: [Plot]) {
+  require after.size == before.size
+  require every id, allotment in after { is_unharmed(before[id], allotment, plots) }
+  claim total_threats(after, plots) <= total_threats(before, plots)
+  claim if (any id in 0..after.size { is_saved(before[id], after[id], plots) }) {
+    total_threats(after, plots) < total_threats(before, plots)
+  }
+
+  if after.size > 0 {
+    last = after.size - 1
+    total_falls(before[..last], after[..last], plots)
+    fewer_among(zones_of(plots), before[last], after[last], plots)
+    prove every zone: ZoneId {
+      if wipes_out(zone, before[last].plantings, plots) { zones_of(plots).has(zone) }
+    }
+  }
+}
+
+proof fn fewer_among(zones: [ZoneId], before: Allotment, after: Allotment, plots: [Plot]) {
+  require is_unharmed(before, after, plots)
+  claim threats_among(zones, after, plots) <= threats_among(zones, before, plots)
+  claim if (any zone in zones {
+    wipes_out(zone, before.plantings, plots) and not wipes_out(zone, after.plantings, plots)
+  }) {
+    threats_among(zones, after, plots) < threats_among(zones, before, plots)
+  }
+
+  if zones.size > 0 { fewer_among(zones[..zones.size - 1], before, after, plots) }
+}
