@@ -95,6 +95,8 @@ fn Search.make_room_for_one(self, plan: Plan, escapes: [Move]) -> List<Move>? {
   }
 
   while frontier.chains.pop_front() is some(chain) {
+    decreases frontier.work_left()
+
     if @displace_one(plan, chain, edit frontier) is some(moves) { return moves }
     if @displace_several(plan, chain) is some(moves) { return moves }
   }
@@ -105,6 +107,8 @@ fn Search.make_room_for_one(self, plan: Plan, escapes: [Move]) -> List<Move>? {
 // Ends the chain by moving one planting to where there's room. The moves that would displace yet
 // another go to the frontier.
 fn Search.displace_one(self, plan: Plan, chain: [Move], edit frontier: Frontier) -> List<Move>? {
+  claim frontier.work_left() <= (old frontier).work_left()
+
   crowded = chain[chain.size - 1].to
   excess = -plan.room_after(chain, crowded)
   for resident in @residents[crowded] {
@@ -152,9 +156,24 @@ fn fits(plan: Plan, chain: [Move], move: Move) -> Bool {
 // The chains that are still to be followed.
 type Frontier { chains: Deque<List<Move>> = Deque(), smallest_arrival: List<Int?> }
 
+// A limit on how many more chains can be followed, which shows that the search ends.
+spec fn Frontier.work_left(self) -> Int {
+  claim result >= 0
+
+  @chains.size + @smallest_arrival.sum(tubers => visits_left(tubers))
+}
+
+spec fn visits_left(smallest_arrival: Int?) -> Int {
+  claim result >= 0
+
+  if smallest_arrival is some(tubers) { max(tubers, 0) } else { Int.max_value() }
+}
+
 // A plot is only visited again by a smaller planting, which is easier to make room for. That keeps
 // the search from growing exponentially, at the cost of missing some exchanges.
 fn Frontier.offer(edit self, chain: [Move], move: Move) {
+  claim @work_left() <= (old self).work_left()
+
   if @smallest_arrival[move.to] is some(tubers) and tubers <= move.tubers { return }
   @smallest_arrival[move.to] = move.tubers
   @chains.push_back(chain + [move])

@@ -39,6 +39,7 @@ spec fn is_saved(before: Allotment, after: Allotment, plots: [Plot]) -> Bool {
 }
 
 pub fn across_zones(nearest: Plan) -> Plan {
+  claim terminates
   claim harms_no_variety(nearest, result)
 
   // The number of varieties that one zone's loss would wipe out never rises.
