@@ -17,6 +17,14 @@ pub fn nearest_plan(survey: Survey) -> Plan {
   claim if succeeds { OldModule.place returned result.allotments }
   claim if succeeds { OldModule.suitable_plots returned result.suitable }
 
+  // Python is asked about this survey, and all of it.
+  claim before OldModule.place(varieties, plots) { is_all_of(survey, varieties, plots) }
+  claim before OldModule.suitable_plots(varieties, plots) { is_all_of(survey, varieties, plots) }
+
   suitable = OldModule.suitable_plots(survey.varieties, survey.plots)
   Plan.checked(survey, suitable, OldModule.place(survey.varieties, survey.plots))
+}
+
+spec fn is_all_of(survey: Survey, varieties: [Variety], plots: [Plot]) -> Bool {
+  identical(varieties, survey.varieties[..]) and identical(plots, survey.plots[..])
 }

@@ -5,7 +5,14 @@ import os
 import random
 import re
 import subprocess
+import sys
 from collections import namedtuple
+from pathlib import Path
+
+sys.dont_write_bytecode = True
+sys.path.insert(0, str(Path(__file__).resolve().parent.parent / "legacy"))
+
+import seed_placement
 
 Variety = namedtuple("Variety", "variety stock reserve copies min_altitude max_altitude latitude longitude")
 Plot = namedtuple("Plot", "plot community altitude capacity latitude longitude")
@@ -49,27 +56,55 @@ def run(season):
     return subprocess.run([os.environ["PROGRAM"], "."], check=True, stdout=subprocess.PIPE, text=True).stdout
 
 
+def old_plan(season):
+    """Returns the old module's own plan, as tubers by variety and plot. It doesn't go through the program."""
+    permitted = {name: set() for name in season.varieties}
+    for name, community in season.permissions:
+        permitted[name].add(community)
+    varieties = [
+        seed_placement.Variety(*row[:-2], (row.latitude, row.longitude), frozenset(permitted[name]))
+        for name, row in season.varieties.items()
+    ]
+    plots = [seed_placement.Plot(*row[:-2], (row.latitude, row.longitude)) for row in season.plots.values()]
+    return {name: allotment.plantings for name, allotment in seed_placement.place(varieties, plots).items()}
+
+
+def sections(title, report):
+    """Returns the lines of each section whose title begins this way."""
+    return [section.splitlines() for section in report.split("\n\n") if section.startswith(title)]
+
+
+def cells(line):
+    return re.split(" {2,}", line.strip())
+
+
 def rows_under(title, report):
-    """Returns the words of each line, in the sections whose titles begin this way."""
-    sections = [section for section in report.split("\n\n") if section.startswith(title)]
-    return [re.findall(r"[\w'-]+", line) for section in sections for line in section.splitlines()[1:]]
+    return [cells(line) for section in sections(title, report) for line in section[1:]]
 
 
 def audit_lists(season, report):
-    """Returns the old plan and the new, each as tubers by variety and plot."""
+    """Returns the old plan as the lists' notes give it, and the new, each as tubers by variety and plot."""
     old, new = ({name: {} for name in season.varieties} for _ in range(2))
     stated_loads, loads = {}, dict.fromkeys(season.plots, 0)
-    for name, tubers, *rest in rows_under("Planting list", report):
-        if name in season.plots:
-            plot, stated_loads[name] = season.plots[name], int(tubers)
-            continue
-        variety = season.varieties[name]
-        assert (name, plot.community) in season.permissions
-        assert variety.min_altitude <= plot.altitude <= variety.max_altitude
-        assert plot.plot not in new[name]
-        new[name][plot.plot] = old[name][rest[-1] if rest else plot.plot] = int(tubers)
-        loads[plot.plot] += int(tubers)
-        assert loads[plot.plot] <= plot.capacity
+    for title, *lines in sections("Planting list", report):
+        community = title.removeprefix("Planting list for ")
+        for line in lines:
+            if heading := re.fullmatch(r"  (\S.*): (\d+) of (\d+) tubers", line):
+                plot = season.plots[heading[1]]
+                assert (community, int(heading[3])) == (plot.community, plot.capacity), line
+                assert plot.plot not in stated_loads, line
+                stated_loads[plot.plot] = int(heading[2])
+                continue
+            name, tubers, *note = cells(line)
+            variety = season.varieties[name]
+            assert (name, community) in season.permissions, line
+            assert variety.min_altitude <= plot.altitude <= variety.max_altitude, line
+            assert plot.plot not in new[name], line
+            old_plot = re.fullmatch(r"\(old plan: (.*)\)", *note)[1] if note else plot.plot
+            assert old_plot not in old[name] and bool(note) == (old_plot != plot.plot), line
+            new[name][plot.plot] = old[name][old_plot] = int(tubers)
+            loads[plot.plot] += int(tubers)
+            assert loads[plot.plot] <= plot.capacity, line
     assert loads == stated_loads
     return old, new
 
@@ -79,8 +114,8 @@ def audit_stock(season, report, plan):
     for row, (name, variety) in zip(rows, season.varieties.items(), strict=True):
         planted = sum(plan[name].values())
         reserved = variety.stock - planted
-        assert " ".join(row) == f"{name} {len(plan[name])} of {variety.copies} {planted} {reserved} {variety.stock}"
-        assert reserved >= variety.reserve
+        assert row == [name, f"{len(plan[name])} of {variety.copies}", *map(str, (planted, reserved, variety.stock))]
+        assert reserved >= variety.reserve and len(plan[name]) <= variety.copies, row
 
 
 def wiped_out(season, plan):
@@ -94,6 +129,7 @@ def audit(season):
     """Returns the varieties that some zone would wipe out, in the old plan and in the new."""
     report = run(season)
     old, new = audit_lists(season, report)
+    assert old == old_plan(season)
     audit_stock(season, report, new)
 
     before, after = wiped_out(season, old), wiped_out(season, new)
@@ -101,10 +137,10 @@ def audit(season):
     _, *zone_rows, total_row = rows_under("Varieties that one zone's loss", report)
     assert zone_rows == [[zone, str(len(before[zone])), str(len(after[zone]))] for zone in season.zones]
     exposed = [set().union(*losses.values()) for losses in (before, after)]
-    assert total_row[-2:] == [str(len(names)) for names in exposed]
+    assert total_row == ["(exposed to any zone)", *(str(len(names)) for names in exposed)]
 
     expected = [[name, zone] for zone in after for name in after[zone]]
-    expected += [[name, "not"] for name in new if not new[name]]  # as in "(not planted)"
+    expected += [[name, "(not planted)"] for name in new if not new[name]]
     assert sorted(row[:2] for row in rows_under("Varieties still exposed", report)) == sorted(expected)
     return exposed
 
