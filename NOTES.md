@@ -20,6 +20,7 @@
 - A copy goes to the nearest plot that holds all of it, or else as much as fits goes to the roomiest. Seed that finds no room is added to the reserve.
 - Both ends of a variety's range of altitudes are suitable.
 - When room outside a zone is scarce, varieties with smaller plantings get it first, and those with one copy last.
-- A planting moves only to get its variety out of a zone, or to make room for one that does. Exchanges take no account of distance.
+- A planting moves only to get its variety out of a zone, or to make room for one that does. Each exchange leaves out any move that it doesn't need, but a planting isn't sent back if a later exchange frees its old room. Exchanges take no account of distance.
+- An exposed variety is given one reason for each zone, the first of these that applies: no seed or one tuber, one copy asked for, room for its spare seed, room that only a trade of one zone for another could use, no room in the permitted plots, no permission, no plot at the right altitude. A plot of capacity 0 is ignored. Each variety is looked at alone, so two may be pointed to the same room.
 - Names match whatever their case, surrounding spaces or way of typing an accent. No two plots may share a name, even in different communities.
 - An unknown column is refused, and so is a row that names an unknown variety, an unknown plot or a community with no plot. A repeated row of permissions or zones is ignored.

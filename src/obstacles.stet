@@ -1,5 +1,5 @@
 // Says why a variety is still exposed, so that the growers know what to change.
-import ./plan { Plan }
+import ./plan { Allotment, Plan }
 import ./survey { Plot, VarietyId, ZoneId }
 
 pub type Obstacle =
@@ -9,6 +9,7 @@ pub type Obstacle =
   | no_suitable_plot
   | needs_permission(communities: List<Text>)
   | no_room
+  | other_zone(plot: Text)  // A copy would fit, but the search never trades one threat for another.
   | spare_seed(plot: Text)  // The old plan had no room for it, but the exchanges have left some.
 
 pub fn why_unplanted(plan: Plan, id: VarietyId) -> Obstacle {
@@ -26,8 +27,9 @@ pub fn why_confined(plan: Plan, id: VarietyId, zone: ZoneId) -> Obstacle {
 }
 
 fn why_not_in(plan: Plan, id: VarietyId, would_help: fn(Plot) -> Bool) -> Obstacle {
-  has_spare_seed = plan.allotments[id].reserved > plan.survey.varieties[id].reserve
-  var to_ask = Set<Text>(), is_any_permitted = false
+  Allotment { plantings, reserved } = plan.allotments[id]
+  has_spare_seed = reserved > plan.survey.varieties[id].reserve
+  var to_ask = Set<Text>(), is_any_permitted = false, roomy: Text? = none
   for plot_id, plot in plan.survey.plots {
     if plot.capacity == 0 or not plan.suitable[id].has(plot_id) or not would_help(plot) { continue }
     if not plan.may_grow(id, plot_id) {
@@ -35,10 +37,13 @@ fn why_not_in(plan: Plan, id: VarietyId, would_help: fn(Plot) -> Bool) -> Obstac
       continue
     }
 
-    if has_spare_seed and plan.loads[plot_id] < plot.capacity { return :spare_seed(plot.name) }
+    room = plot.capacity - plan.loads[plot_id]
+    if has_spare_seed and room > 0 { return :spare_seed(plot.name) }
+    if roomy is none and plantings.any(planting => planting.tubers <= room) { roomy = plot.name }
     is_any_permitted = true
   }
 
+  if roomy is some(name) { return :other_zone(name) }
   if is_any_permitted { return :no_room }
   if to_ask.is_empty() { :no_suitable_plot } else { :needs_permission(to_ask.keys()) }
 }

@@ -1,4 +1,4 @@
-import ./fixtures { allotment_of, blight, frost, plan_of, plot_of }
+import ./fixtures { allotment_of, blight, frost, hail, plan_of, plot_of }
 
 fn obstacle_with(other: Plot, tubers: Size = 8) -> Obstacle {
   why_confined(plan_of([plot_of(8, [frost]), other], [allotment_of([(0, tubers)])]), 0, frost)
@@ -22,4 +22,12 @@ test "why a variety isn't planted" {
 test "room that has come free is pointed out" {
   plan = plan_of([plot_of(8)], [allotment_of([(0, 7)]), allotment_of([], 5)])
   expect why_unplanted(plan, 1) == :spare_seed("Pampa")
+}
+
+test "room isn't blamed when a move would only trade one zone for another" {
+  plots = [plot_of(4, [frost, hail]), plot_of(4, [frost, blight]), plot_of(4, [hail, blight])]
+  expect why_confined(plan_of(plots, [allotment_of([(0, 4), (1, 4)])]), 0, frost)
+    == :other_zone("Pampa")
+  expect obstacle_with(plot_of(8, [blight])) == :other_zone("Pampa")
+  expect obstacle_with(plot_of(7, [blight])) == :no_room
 }

@@ -71,6 +71,7 @@ fn explain(obstacle: Obstacle, purpose: Str) -> Text {
     :no_suitable_plot => "there's no plot at the right altitude {purpose}"
     :needs_permission(communities) => "needs permission for {communities.join(" or ")}"
     :no_room => "no room was found {purpose}"
+    :other_zone(plot) => "moving a copy to {plot} would expose it to another zone"
     :spare_seed(plot) => "some of its spare seed would now fit in {plot}"
   }
 }

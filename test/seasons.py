@@ -17,6 +17,7 @@ import seed_placement
 Variety = namedtuple("Variety", "variety stock reserve copies min_altitude max_altitude latitude longitude")
 Plot = namedtuple("Plot", "plot community altitude capacity latitude longitude")
 Season = namedtuple("Season", "varieties plots permissions zones")
+Findings = namedtuple("Findings", "exposed_before exposed_after kinds_of_reason")
 
 
 def invent(seed, variety_count, plot_count, community_count, room):
@@ -41,6 +42,20 @@ def invent(seed, variety_count, plot_count, community_count, room):
             name, reserve + rng.randint(0, 40), reserve, copies, lowest, lowest + 500, *villages[permitted[0]]
         )
         season.permissions.update((name, community) for community in permitted)
+    return season
+
+
+def invent_odd(seed):
+    """Returns a tiny season, with zones that overlap anyhow, plots in no zone or of no size, and scarce seed."""
+    rng = random.Random(seed)
+    season = invent(seed, variety_count=10, plot_count=7, community_count=3, room=1)
+    for name, plot in season.plots.items():
+        season.plots[name] = plot._replace(capacity=rng.choice([0, 3, 6, 12, 40]), altitude=rng.choice([3800, 4100]))
+    for name, variety in season.varieties.items():
+        season.varieties[name] = variety._replace(stock=variety.reserve + rng.randint(0, 12))
+    season.zones.clear()
+    for zone in ("frost", "blight", "hail"):
+        season.zones[zone] = set(rng.sample(list(season.plots), rng.randint(2, 6)))
     return season
 
 
@@ -125,8 +140,82 @@ def wiped_out(season, plan):
     }
 
 
+def threats(season, plots):
+    return {zone for zone, lost in season.zones.items() if plots <= lost}
+
+
+def audit_reason(season, name, plantings, zone, room, reason):
+    """Checks that what the reason tells the growers is so, and returns its kind. With no zone, it's unplanted."""
+    variety = season.varieties[name]
+    seed = variety.stock - variety.reserve
+    has_spare_seed = seed > sum(plantings.values())
+    purpose = "for a safe copy" if zone else "for it"
+    suitable = [
+        plot
+        for plot in season.plots.values()
+        if variety.min_altitude <= plot.altitude <= variety.max_altitude
+        and plot.capacity > 0
+        and plot.plot not in season.zones.get(zone, ())
+    ]
+    allowed = {plot.plot for plot in suitable if (name, plot.community) in season.permissions}
+
+    if reason == "there's no seed beyond the reserve":
+        return seed == 0 and "no seed"
+    if reason == "there's only one tuber to plant":
+        return zone and seed == 1 and "one tuber"
+    if reason == "only one copy was asked for":
+        return zone and variety.copies == 1 and "one copy"
+
+    # The other reasons send the growers to look for land, which has to be what's missing.
+    if (min(seed, variety.copies) < 2) if zone else seed == 0:
+        return False
+    if reason == f"there's no plot at the right altitude {purpose}":
+        return not suitable and "altitude"
+    if named := re.fullmatch("needs permission for (.*)", reason):
+        communities = sorted({plot.community for plot in suitable})
+        return not allowed and sorted(named[1].split(" or ")) == communities and "permission"
+    if named := re.fullmatch("some of its spare seed would now fit in (.*)", reason):
+        return has_spare_seed and named[1] in allowed and room[named[1]] > 0 and "spare seed"
+    if named := re.fullmatch("moving a copy to (.*) would expose it to another zone", reason):
+        target, planted = named[1], plantings.keys()
+        outcomes = [planted - {plot} | {target} for plot in planted if plantings[plot] <= room[target]]
+        is_trade = all(threats(season, plots) - threats(season, planted) for plots in outcomes)
+        return target in allowed and outcomes and is_trade and "other zone"
+    if reason == f"no room was found {purpose}":
+        needed = 1 if has_spare_seed else min(plantings.values())
+        return allowed and all(room[plot] < needed for plot in allowed) and "no room"
+    return False
+
+
+def audit_exposed(season, report, plan):
+    """Returns the kinds of reason that were given."""
+    rows = rows_under("Varieties still exposed", report)
+    expected = [[name, zone] for zone, names in wiped_out(season, plan).items() for name in names]
+    expected += [[name, "(not planted)"] for name in plan if not plan[name]]
+    assert sorted(row[:2] for row in rows) == sorted(expected)
+
+    room = {name: plot.capacity for name, plot in season.plots.items()}
+    for plantings in plan.values():
+        for plot, tubers in plantings.items():
+            room[plot] -= tubers
+    kinds = set()
+    for name, zone, reason in rows:
+        kind = audit_reason(season, name, plan[name], zone if plan[name] else None, room, reason)
+        assert kind, (name, zone, reason)
+        kinds.add(kind)
+    return kinds
+
+
+def audit_unzoned(season, report):
+    """Returns the rows of the table of losses, which the warning about plots in no zone follows."""
+    rows = rows_under("Varieties that one zone's loss", report)
+    unzoned = [name for name in season.plots if not any(name in plots for plots in season.zones.values())]
+    if unzoned:
+        assert rows.pop() == [f"These plots are in no zone, so they count as safe: {', '.join(unzoned)}"]
+    return rows
+
+
 def audit(season):
-    """Returns the varieties that some zone would wipe out, in the old plan and in the new."""
     report = run(season)
     old, new = audit_lists(season, report)
     assert old == old_plan(season)
@@ -134,24 +223,23 @@ def audit(season):
 
     before, after = wiped_out(season, old), wiped_out(season, new)
     assert all(after[zone] <= before[zone] for zone in season.zones)
-    _, *zone_rows, total_row = rows_under("Varieties that one zone's loss", report)
+    _, *zone_rows, total_row = audit_unzoned(season, report)
     assert zone_rows == [[zone, str(len(before[zone])), str(len(after[zone]))] for zone in season.zones]
     exposed = [set().union(*losses.values()) for losses in (before, after)]
     assert total_row == ["(exposed to any zone)", *(str(len(names)) for names in exposed)]
-
-    expected = [[name, zone] for zone in after for name in after[zone]]
-    expected += [[name, "(not planted)"] for name in new if not new[name]]
-    assert sorted(row[:2] for row in rows_under("Varieties still exposed", report)) == sorted(expected)
-    return exposed
+    return Findings(*exposed, audit_exposed(season, report, new))
 
 
 def main():
+    kinds = set()
     for seed in range(60):
         print("season", seed, flush=True)
-        audit(invent(seed, variety_count=30, plot_count=12, community_count=4, room=(0.3, 1, 2)[seed % 3]))
+        season = invent(seed, variety_count=30, plot_count=12, community_count=4, room=(0.3, 1, 2)[seed % 3])
+        kinds |= audit(season).kinds_of_reason | audit(invent_odd(seed)).kinds_of_reason
+    assert len(kinds) == 8, f"these seasons should give every kind of reason, and gave {kinds}"
 
     # Peru has about 4,000 native varieties. Those with one copy, or one community, can't be saved.
-    before, after = audit(invent(0, variety_count=4000, plot_count=600, community_count=30, room=1))
+    before, after, _ = audit(invent(0, variety_count=4000, plot_count=600, community_count=30, room=1))
     print(f"exposed varieties fell from {len(before)} to {len(after)}")
     assert len(after) < len(before) / 2
 
