@@ -1,6 +1,6 @@
 // Says why a variety is still exposed, so that the growers know what to change.
 import ./plan { Allotment, Plan }
-import ./survey { Plot, VarietyId, ZoneId }
+import ./survey { PlotId, VarietyId, ZoneId }
 
 pub type Obstacle =
   | no_seed
@@ -12,26 +12,122 @@ pub type Obstacle =
   | other_zone(plot: Text)  // A copy would fit, but the search never trades one threat for another.
   | spare_seed(plot: Text)  // The old plan had no room for it, but the exchanges have left some.
 
+// What each obstacle tells the growers, about a copy outside the zone, or anywhere if there's none.
+spec fn is_so(obstacle: Obstacle, plan: Plan, id: VarietyId, zone: ZoneId?) -> Bool {
+  variety = plan.survey.varieties[id]
+  plots = plan.survey.plots
+  match obstacle {
+    :no_seed => variety.stock == variety.reserve
+    :one_tuber => variety.stock == variety.reserve + 1
+    :one_copy_asked => variety.copies == 1
+    :no_suitable_plot => every at in 0..plots.size { not would_help(plan, id, at, zone) }
+
+    // None of these communities is permitted yet, each has a plot that would help, and no other
+    // has.
+    :needs_permission(communities) => communities.size > 0
+      and (every community in communities {
+        not variety.permitted.has(community) and any at, plot in plots {
+          plot.community == community and would_help(plan, id, at, zone)
+        }
+      })
+      and every at, plot in plots {
+        if would_help(plan, id, at, zone) { communities.has(plot.community) }
+      }
+
+    :no_room => (any at in 0..plots.size { is_open(plan, id, at, zone) })
+      and every at in 0..plots.size {
+        if is_open(plan, id, at, zone) {
+          not fits_a_copy(plan, id, at) and not fits_spare_seed(plan, id, at)
+        }
+      }
+
+    // That the move would add a threat isn't proved. It's so if the search left no helpful move.
+    :other_zone(name) => any at, plot in plots {
+      plot.name == name and is_open(plan, id, at, zone) and fits_a_copy(plan, id, at)
+    }
+
+    :spare_seed(name) => any at, plot in plots {
+      plot.name == name and is_open(plan, id, at, zone) and fits_spare_seed(plan, id, at)
+    }
+  }
+}
+
+spec fn would_help(plan: Plan, id: VarietyId, at: PlotId, zone: ZoneId?) -> Bool {
+  plan.suitable[id].has(at)
+    and plan.survey.plots[at].capacity > 0
+    and if zone is some(lost) { not plan.survey.plots[at].zones.has(lost) } else { true }
+}
+
+spec fn is_open(plan: Plan, id: VarietyId, at: PlotId, zone: ZoneId?) -> Bool {
+  would_help(plan, id, at, zone)
+    and plan.survey.varieties[id].permitted.has(plan.survey.plots[at].community)
+}
+
+spec fn fits_a_copy(plan: Plan, id: VarietyId, at: PlotId) -> Bool {
+  any planting in plan.allotments[id].plantings {
+    plan.loads[at] + planting.tubers <= plan.survey.plots[at].capacity
+  }
+}
+
+spec fn fits_spare_seed(plan: Plan, id: VarietyId, at: PlotId) -> Bool {
+  plan.allotments[id].reserved > plan.survey.varieties[id].reserve
+    and plan.loads[at] < plan.survey.plots[at].capacity
+}
+
 pub fn why_unplanted(plan: Plan, id: VarietyId) -> Obstacle {
+  claim is_so(result, plan, id, none)
+
+  // Nobody is sent to look for land when there's no seed to plant in it.
+  claim (result is :no_seed) == is_so(:no_seed, plan, id, none)
+
   variety = plan.survey.varieties[id]
   if variety.stock == variety.reserve { return :no_seed }
-  why_not_in(plan, id, _ => true)
+  why_not_in(plan, id, none)
 }
 
 // Says why the variety has no copy outside this zone.
 pub fn why_confined(plan: Plan, id: VarietyId, zone: ZoneId) -> Obstacle {
+  claim is_so(result, plan, id, zone)
+
+  // Nor when the variety would have only one copy, whatever land there was.
+  claim (result is :one_tuber | :one_copy_asked)
+    == (is_so(:one_tuber, plan, id, zone) or is_so(:one_copy_asked, plan, id, zone))
+
   variety = plan.survey.varieties[id]
   if variety.stock - variety.reserve == 1 { return :one_tuber }
   if variety.copies == 1 { return :one_copy_asked }
-  why_not_in(plan, id, plot => not plot.zones.has(zone))
+  why_not_in(plan, id, zone)
 }
 
-fn why_not_in(plan: Plan, id: VarietyId, would_help: fn(Plot) -> Bool) -> Obstacle {
+fn why_not_in(plan: Plan, id: VarietyId, zone: ZoneId?) -> Obstacle {
+  claim is_so(result, plan, id, zone)
+  claim result is not :no_seed | :one_tuber | :one_copy_asked
+
   Allotment { plantings, reserved } = plan.allotments[id]
   has_spare_seed = reserved > plan.survey.varieties[id].reserve
-  var to_ask = Set<Text>(), is_any_permitted = false, roomy: Text? = none
+  var to_ask = Set<Text>(), is_any_permitted = false, roomy: PlotId? = none
   for plot_id, plot in plan.survey.plots {
-    if plot.capacity == 0 or not plan.suitable[id].has(plot_id) or not would_help(plot) { continue }
+    invariant is_any_permitted == any at in 0..plot_id { is_open(plan, id, at, zone) }
+    invariant every at in 0..plot_id {
+      if is_open(plan, id, at, zone) {
+        not fits_spare_seed(plan, id, at) and (roomy is not none or not fits_a_copy(plan, id, at))
+      } else {
+        not would_help(plan, id, at, zone) or to_ask.has(plan.survey.plots[at].community)
+      }
+    }
+
+    invariant if roomy is some(at) {
+      at < plot_id and is_open(plan, id, at, zone) and fits_a_copy(plan, id, at)
+    }
+
+    invariant every community in to_ask {
+      not plan.survey.varieties[id].permitted.has(community) and any at in 0..plot_id {
+        plan.survey.plots[at].community == community and would_help(plan, id, at, zone)
+      }
+    }
+
+    is_lost = zone is some(lost) and plot.zones.has(lost)
+    if plot.capacity == 0 or not plan.suitable[id].has(plot_id) or is_lost { continue }
     if not plan.may_grow(id, plot_id) {
       to_ask.add(plot.community)
       continue
@@ -39,11 +135,11 @@ fn why_not_in(plan: Plan, id: VarietyId, would_help: fn(Plot) -> Bool) -> Obstac
 
     room = plot.capacity - plan.loads[plot_id]
     if has_spare_seed and room > 0 { return :spare_seed(plot.name) }
-    if roomy is none and plantings.any(planting => planting.tubers <= room) { roomy = plot.name }
+    if roomy is none and plantings.any(planting => planting.tubers <= room) { roomy = plot_id }
     is_any_permitted = true
   }
 
-  if roomy is some(name) { return :other_zone(name) }
+  if roomy is some(plot_id) { return :other_zone(plan.survey.plots[plot_id].name) }
   if is_any_permitted { return :no_room }
   if to_ask.is_empty() { :no_suitable_plot } else { :needs_permission(to_ask.keys()) }
 }

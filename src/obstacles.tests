@@ -1,4 +1,5 @@
 import ./fixtures { allotment_of, blight, frost, hail, plan_of, plot_of }
+import ./survey { Plot }
 
 fn obstacle_with(other: Plot, tubers: Size = 8) -> Obstacle {
   why_confined(plan_of([plot_of(8, [frost]), other], [allotment_of([(0, tubers)])]), 0, frost)
