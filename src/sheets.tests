@@ -1,3 +1,5 @@
+import random { Rng }
+
 const variety_columns = "variety,stock,reserve,copies,min_altitude,max_altitude,latitude,longitude"
 
 fn sample() -> Sheets {
@@ -105,4 +107,159 @@ test "a cell out of range is reported with its column" {
   )
   message = refusal(sheet, row)
   expect message.starts_with("{column}: ") and message.ends_with(", on line 3")
+}
+
+test "two columns can't have one name, however it's typed" {
+  permissions = "variety,community,{each("community", " Community")}\nRuk'i,Amaru,Sacaca\n"
+  expect Sheets { ..sample(), permissions }.parse() fails SheetError {
+    sheet: :permissions,
+    message: "two columns have the same name, on line 1",
+  }
+}
+
+// These are all different names, though they look alike. Each row has the ways to type one of them.
+// Varieties, plots, communities and zones all use them, so a name can't be looked up in the wrong
+// list unnoticed.
+const spellings: List<List<Text>> = [
+  ["Ñawin", "ÑAWIN", "n\u{303}awin", "\u{a0}Ñawin"],
+  ["Nawin", "NAWIN", "nawin\u{a0}"],
+  ["Ñawin Pampa", "N\u{303}AWIN PAMPA", "ñawin pampa"],
+  ["ÑawinPampa", "ñawinpampa"],
+  ["Río, \"alto\"", "RI\u{301}O, \"ALTO\"", "río, \"Alto\""],
+]
+
+// Writes sheets as untidily as is allowed. A name is given by its row in `spellings`.
+type Typist { rng: Rng }
+
+fn Typist.spell(edit self, name: Size) -> Text { spellings[name][@rng.below(spellings[name].size)] }
+
+fn Typist.shuffled<T: Copy + Owned>(edit self, items: [T]) -> List<T> {
+  var result = copy items
+  @rng.shuffle(edit result)
+  result
+}
+
+// Returns some pairs of names, which may repeat.
+fn Typist.pairs(edit self, firsts: [Size], seconds: [Size]) -> List<(Size, Size)> {
+  List.filled_by(
+    @rng.below(12),
+    _ => (firsts[@rng.below(firsts.size)], seconds[@rng.below(seconds.size)]),
+  )
+}
+
+// The columns go in any order, with a column of notes among them, and blank rows between the rest.
+fn Typist.sheet(edit self, columns: Str, rows: [List<Text>]) -> Text {
+  heading = if @rng.below(2) == 0 { "{columns},notes" } else { "{columns},notes".upper_ascii() }
+  var lines: List<List<Text>> = [heading.split(',').map(column => "{column}")]
+  for row in rows {
+    lines.push(row + [@spell(@rng.below(spellings.size))])
+    if @rng.below(4) == 0 { lines.push(List.filled(lines[0].size, "")) }
+  }
+
+  order = @shuffled(List.filled_by(lines[0].size, column => column))
+  var text = ""
+  for line in lines {
+    cells = order.map(column => "\"{@spaces()}{line[column].replace("\"", "\"\"")}{@spaces()}\"")
+    text.add(cells.join(",") + if @rng.below(2) == 0 { "\n" } else { "\r\n" })
+  }
+
+  text
+}
+
+fn Typist.spaces(edit self) -> Text { " ".repeat(@rng.below(3)) }
+
+// No two of these numbers are the same, so a cell that reached the wrong field or row would show.
+fn numbered_variety(name: Str, n: Size) -> Variety {
+  Variety {
+    name,
+    stock: 30 + n,
+    reserve: 20 + n,
+    copies: 10 + n,
+    min_altitude: 3000 + n,
+    max_altitude: 4000 + n,
+    location: (-13.5 - F64(n), -71.5 - F64(n)),
+    permitted: Set(),
+  }
+}
+
+fn numbered_plot(name: Str, community: Str, n: Size) -> Plot {
+  Plot {
+    name,
+    community,
+    altitude: 3500 + n,
+    capacity: 40 + n,
+    location: (-3.5 - F64(n), -61.5 - F64(n)),
+    zones: [],
+  }
+}
+
+test "the survey is what was meant, in any spelling and order of rows and columns" (seed: u64) {
+  var typist = Typist { rng: random.new(seed) }
+  var meant = Survey { varieties: [], plots: [], zones: [] }
+  names = List.filled_by(spellings.size, name => Size(name))
+
+  variety_names = typist.shuffled(names)
+  meant.varieties = variety_names.map(name => numbered_variety(typist.spell(name), name))
+  variety_rows: List<List<Text>> = meant.varieties.map(v => [
+    v.name,
+    "{v.stock}",
+    "{v.reserve}",
+    "{v.copies}",
+    "{v.min_altitude}",
+    "{v.max_altitude}",
+    "{v.location.0}",
+    "{v.location.1}",
+  ])
+
+  // A community or a zone keeps the spelling that comes first.
+  plot_names = typist.shuffled(names)
+  var plot_rows = List<List<Text>>(), communities = Map<Size, Text>()
+  for name in plot_names {
+    community = typist.rng.below(names.size)
+    typed = typist.spell(community)
+    p = numbered_plot(typist.spell(name), communities.get_or_insert(community, typed), name)
+    plot_rows.push([
+      p.name,
+      typed,
+      "{p.altitude}",
+      "{p.capacity}",
+      "{p.location.0}",
+      "{p.location.1}",
+    ])
+    meant.plots.push(p)
+  }
+
+  var permission_rows = List<List<Text>>()
+  for (variety, community) in typist.pairs(names, communities.keys()) {
+    permission_rows.push([typist.spell(variety_names[variety]), typist.spell(community)])
+    meant.varieties[variety].permitted.add(communities[community])
+  }
+
+  var zone_rows = List<List<Text>>(), zone_ids = Map<Size, Size>()
+  for (zone, plot) in typist.pairs(names, names) {
+    typed = typist.spell(zone)
+    zone_rows.push([typed, typist.spell(plot_names[plot])])
+    if not zone_ids.has(zone) {
+      zone_ids[zone] = meant.zones.size
+      meant.zones.push(typed)
+    }
+
+    meant.plots[plot].zones.push_unique(zone_ids[zone])
+  }
+
+  sheets = Sheets {
+    varieties: typist.sheet(variety_columns, variety_rows),
+    plots: typist.sheet("plot,community,altitude,capacity,latitude,longitude", plot_rows),
+    permissions: typist.sheet("variety,community", permission_rows),
+    zones: typist.sheet("zone,plot", zone_rows),
+  }
+
+  expect sheets.parse() == meant
+}
+
+test "a name that only looks like a known one is refused" {
+  expect refusal(:permissions, "Ruki,Amaru") == `there's no variety "Ruki", on line 3`
+  expect refusal(:permissions, "Ruk'i,Amarú")
+    == `no plot belongs to the community "Amarú", on line 3`
+  expect refusal(:zones, "Frost,Nawin") == `there's no plot "Nawin", on line 3`
 }
