@@ -6,6 +6,7 @@ import random
 import re
 import subprocess
 import sys
+import unicodedata
 from collections import namedtuple
 from pathlib import Path
 
@@ -23,19 +24,19 @@ Findings = namedtuple("Findings", "exposed_before exposed_after kinds_of_reason"
 def invent(seed, variety_count, plot_count, community_count, room):
     """`room` is roughly the plots' capacity as a multiple of the seed to plant."""
     rng = random.Random(seed)
-    villages = {f"c{n}": (rng.uniform(-14, -13), rng.uniform(-72, -71)) for n in range(community_count)}
+    villages = {f"Paru Paru {n}": (rng.uniform(-14, -13), rng.uniform(-72, -71)) for n in range(community_count)}
     season = Season({}, {}, set(), {})
     for n in range(plot_count):
-        name, community = f"p{n}", f"c{n % community_count}"
+        name, community = f"Wayq'o {n}", f"Paru Paru {n % community_count}"
         latitude, longitude = (degrees + rng.uniform(-0.03, 0.03) for degrees in villages[community])
         capacity = int(rng.uniform(0.5, 1.5) * room * 20 * variety_count / plot_count)
         altitude = rng.randrange(3500, 4500, 50)
         season.plots[name] = Plot(name, community, altitude, capacity, latitude, longitude)
-        weather = f"frost{int(latitude * 3)}" if altitude > 3900 else f"blight{int(longitude * 3)}"
-        for zone in (weather, f"hail-{community}"):
+        weather = f"frost{int(latitude * 3)}" if altitude > 3900 else f"río{int(longitude * 3)}"
+        for zone in (weather, f"Granizo, {community}"):
             season.zones.setdefault(zone, set()).add(name)
     for n in range(variety_count):
-        name, reserve, lowest = f"v{n}", rng.randint(0, 5), rng.randrange(3300, 4200, 50)
+        name, reserve, lowest = f"Puka ñawi {n}", rng.randint(0, 5), rng.randrange(3300, 4200, 50)
         permitted = rng.sample(list(villages), rng.randint(1, community_count))
         copies = rng.choice([1, 2, 2, 2, 3, 3, 3, 4])
         season.varieties[name] = Variety(
@@ -59,16 +60,36 @@ def invent_odd(seed):
     return season
 
 
-def run(season):
+def retyped(rng, name):
+    """Returns the name in another case, with other spaces around it, or with its accents typed apart."""
+    cased = rng.choice([name, name.upper(), name.lower()])
+    return rng.choice(["", " "]) + unicodedata.normalize(rng.choice(["NFC", "NFD"]), cased) + rng.choice(["", "  "])
+
+
+def write_sheets(season):
+    """Writes the columns in any order, and the permissions and zones in any order and spelling."""
+    rng = random.Random(len(season.permissions))
+
+    def untidy(rows):
+        return [[retyped(rng, name) for name in row] for row in rng.sample(rows, len(rows))]
+
+    # A zone's first row gives it its place and its spelling in the report.
+    members = [[(zone, plot) for plot in sorted(plots)] for zone, plots in season.zones.items()]
+    zone_rows = [rows[0] for rows in members] + untidy([row for rows in members for row in rows[1:]])
     for name, header, rows in [
         ("varieties", Variety._fields, season.varieties.values()),
         ("plots", Plot._fields, season.plots.values()),
-        ("permissions", ("variety", "community"), sorted(season.permissions)),
-        ("zones", ("zone", "plot"), [(zone, plot) for zone, plots in season.zones.items() for plot in sorted(plots)]),
+        ("permissions", ("variety", "community"), untidy(sorted(season.permissions))),
+        ("zones", ("zone", "plot"), zone_rows),
     ]:
-        with open(f"{name}.csv", "w", newline="") as file:
-            csv.writer(file).writerows([header, *rows])
-    return subprocess.run([os.environ["PROGRAM"], "."], check=True, stdout=subprocess.PIPE, text=True).stdout
+        order = rng.sample(range(len(header)), len(header))
+        with open(f"{name}.csv", "w", newline="", encoding="utf-8") as file:
+            csv.writer(file).writerows([row[column] for column in order] for row in [header, *rows])
+
+
+def run(season):
+    write_sheets(season)
+    return subprocess.run([os.environ["PROGRAM"], "."], check=True, stdout=subprocess.PIPE).stdout.decode()
 
 
 def old_plan(season):
