@@ -1,5 +1,7 @@
 // These tests run the real main, and the real Python, on a simulated machine.
 import server/scenarios { CommandResult, run_command, write_file }
+import ./fixtures { allotment_of }
+import ./old_module { OldModule }
 
 const example = embed "../example/"
 const example_report: [u8] = embed "../test/example.out"
@@ -55,5 +57,17 @@ test "a season with no varieties" with scenarios {
     write_file("varieties.csv", variety_columns)
     write_file("permissions.csv", "variety,community")
     expect run_command(".").stdout.contains("No variety is still exposed.\n")
+  })
+}
+
+test "an old plan that breaks a rule gives no plan" with scenarios {
+  // Puma Maki isn't permitted in Inti Moqo's community.
+  unplanted = [22, 18, 13, 3].map(stock => allotment_of([], stock))
+  OldModule.place.answer_next([allotment_of([(4, 10)], 14)] + unplanted)
+  with_example(() => {
+    expect run_command(".") == CommandResult {
+      exit_code: 1,
+      stderr: "papas: the old module's plan can't be used: it sends a variety to a community without permission\n",
+    }
   })
 }

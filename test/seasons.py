@@ -251,7 +251,18 @@ def audit(season):
     return Findings(*exposed, audit_exposed(season, report, new))
 
 
+def audit_lost_output():
+    """A plan that was cut short mustn't pass for a whole one."""
+    write_sheets(invent_odd(0))
+    reader, writer = os.pipe()
+    os.close(reader)
+    assert subprocess.run([os.environ["PROGRAM"], "."], stdout=writer, stderr=subprocess.DEVNULL).returncode == 3
+    os.close(writer)
+
+
 def main():
+    audit_lost_output()
+
     kinds = set()
     for seed in range(60):
         print("season", seed, flush=True)
