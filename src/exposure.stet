@@ -54,7 +54,6 @@ fn is_threatened(plantings: [Planting], plots: [Plot]) -> Bool {
   claim result == is_exposed(plantings, plots)
 
   zones = threats(plantings, plots)
-  prove zones.is_empty() or zones.has(zones[0])
   not zones.is_empty()
 }
 

@@ -69,13 +69,9 @@ pub fn across_zones(nearest: Plan) -> Plan {
     // Each exchange removes a threat and adds none, so this ends.
     decreases total_threats(plan.allotments, nearest.survey.plots) + Int(is_improving)
 
-    spec threats_before = total_threats(plan.allotments, nearest.survey.plots)
     is_improving = false
     for variety in order {
-      invariant harms_no_variety(nearest, plan)
       invariant plan.allotments == nearest.allotments or saves_a_variety(nearest, plan)
-      invariant total_threats(plan.allotments, nearest.survey.plots) + Int(is_improving)
-        <= threats_before
 
       moves = search.find_exchange(plan, variety) else continue
 

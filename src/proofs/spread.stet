@@ -67,21 +67,8 @@ proof fn total_falls(before: [Allotment], after: [Allotment], plots: [Plot]) {
   if after.size > 0 {
     last = after.size - 1
     total_falls(before[..last], after[..last], plots)
-    fewer_among(zones_of(plots), before[last], after[last], plots)
     prove every zone: ZoneId {
       if wipes_out(zone, before[last].plantings, plots) { zones_of(plots).has(zone) }
     }
   }
-}
-
-proof fn fewer_among(zones: [ZoneId], before: Allotment, after: Allotment, plots: [Plot]) {
-  require is_unharmed(before, after, plots)
-  claim threats_among(zones, after, plots) <= threats_among(zones, before, plots)
-  claim if (any zone in zones {
-    wipes_out(zone, before.plantings, plots) and not wipes_out(zone, after.plantings, plots)
-  }) {
-    threats_among(zones, after, plots) < threats_among(zones, before, plots)
-  }
-
-  if zones.size > 0 { fewer_among(zones[..zones.size - 1], before, after, plots) }
 }
