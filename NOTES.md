@@ -6,6 +6,7 @@
 - **Did the old module respect permissions?** We assume so. If it didn't, no permitted plan could be sure to do as well as it does.
 - **May the new plan split a planting, or plant from the reserve?** We assume not, since the spec only speaks of exchanges. A variety that the old plan leaves unplanted stays so. It's listed as exposed, and counted under no zone. If the exchanges leave room for an exposed variety's spare seed, the report names the plot, and leaves the choice to the growers.
 - **Is a plot in no zone safe?** We take the growers at their word, and no test loses it. The report names such plots, in case one was forgotten.
+- **Should zones with nearly the same name be refused?** No other sheet lists the zones, so "Río" and "Rio", or a name typed with two spaces inside it, make two zones. Each is smaller than the real one, which can hide an exposed variety. We take them as typed, and both show as rows in the report's first table.
 
 ## Rules that must always hold
 1. No variety goes to a community without its guardians' permission.

@@ -38,13 +38,24 @@ The folder has four CSV files, in UTF-8. Those in example/ are invented. Any she
 Altitudes are whole meters, and positions are decimal degrees.
 
 ## What's proved, checked and tested
-**Checked on every run.** Neither Python nor the search for exchanges is trusted. The old plan is checked in full, and each exchange is checked on the plots and varieties that it touches. If a check fails, the program stops and prints no plan.
+**Checked on every run.** Neither Python nor the search for exchanges is trusted. The old plan is checked in full, and each exchange is checked on the plots and varieties that it touches. An exchange also has to get a variety out of a zone, and each other planting that it moves has to have no room to stay. If a check fails, the program stops and prints no plan.
 
 **Proved.** Those checks are enough, for every input. In any plan that reaches the report:
 - No variety goes to a community without its guardians' permission, or to a plot that the old module finds unsuitable.
 - Each variety's planted and reserved tubers add up exactly to its stock, and at least the reserve that was asked for is held back.
 - No plot is overfilled.
-- No zone's loss wipes out a variety in the new plan that would have survived it in the old. So the number that each zone wipes out never rises, and those numbers are counted correctly.
+- No zone's loss wipes out a variety in the new plan that would have survived it in the old. So the number that each zone wipes out never rises, and nor does the total exposed to any zone. All those numbers are counted correctly, and the total counts each variety once.
 - Each variety has the same reserve in both plans, and copies of the same sizes, each in a different plot.
+- The new plan is the same as the old unless it saves some variety from some zone.
+- The reason that's chosen for an exposed variety is true of the plan. The communities to ask are just those with a plot that would help, and none is permitted already. "No room" means that there are permitted plots that would help, and that none can take one of its copies or any of its spare seed. A plot that's named is permitted, suitable, outside the zone and has the room. That moving a copy there would expose it to another zone is only tested.
 
-**Only tested.** Reading the sheets, the Python module, the reasons beside exposed varieties, and printing. test/seasons.py audits the printed report against the sheets, for up to 4,000 varieties in 600 plots, which take about 5 seconds and 140 MB. It's also only tested that the search ends, passes its checks, and leaves no single move or swap that would help without harming a variety. It can miss a longer exchange, so the new plan isn't always the best possible.
+It's also proved that the search always ends, with a plan or at a failed check, though not how soon.
+
+The proofs begin with the sheets as they were read and with Python's answers, and stop before the report is put into words.
+
+**Only tested.**
+- Reading the sheets. Drawn sheets, with rows and columns in any order and look-alike names in any case, spacing and form of accent, have to be read as they were meant.
+- The Python module, and passing data to it and back. The old plan in the report has to be the one that the module gives when it's called directly.
+- Printing. test/seasons.py audits the report's counts, exposed varieties, reasons, lists and stock against the sheets, for up to 4,000 varieties in 600 plots, which take 4 to 9 seconds and 140 MB.
+- That a good old plan and the search's exchanges pass the checks.
+- That an exchange needs all of its moves, and that no single move or swap is left that would help without harming a variety. Both are tried on drawn seasons, with three communities and up to four copies of unequal sizes. The search can miss a longer exchange, so the new plan isn't always the best possible.
