@@ -74,9 +74,9 @@ pub fn across_zones(nearest: Plan) -> Plan {
       invariant plan.allotments == nearest.allotments or saves_a_variety(nearest, plan)
 
       moves = search.find_exchange(plan, variety) else continue
+      spec before = plan
 
       // allow(slow-guard): an exchange has only a few moves.
-      spec before = plan
       exchange_safely(edit plan, moves)
       proof threats_fall(before, plan)
       search.record(plan, moves)
