@@ -1,5 +1,5 @@
 // These tests run the real main, and the real Python, on a simulated machine.
-import server/scenarios { CommandResult, run_command, write_file }
+import server/scenarios { CommandResult, read_file, run_command, write_file }
 import ./fixtures { allotment_of }
 import ./old_module { OldModule }
 
@@ -33,6 +33,28 @@ test "plots that are in no zone are named" with scenarios {
   with_example(() => {
     write_file("zones.csv", "zone,plot\nFrost,Hatun Pampa\nFrost,Qocha Pata\nFrost,Wayq'o\n")
     expect run_command(".").stdout.contains("so they count as safe: Mayu Pata, Inti Moqo\n")
+  })
+}
+
+// Returns the example's report, with one of the two plots of Plateau frost put in this zone.
+fn report_with_frost_as(zone: Str) -> Text {
+  zones = read_file("zones.csv") else panic("the example has zones")
+  write_file("zones.csv", zones.replace("Plateau frost,Qocha Pata", "{zone},Qocha Pata"))
+  run_command(".").stdout
+}
+
+test "a stray space or an invisible character doesn't split a zone" with scenarios {
+  zone = each("Plateau  frost", "Plateau\u{a0}frost", "Plateau frost\u{200b}")
+  with_example(() => {
+    expect report_with_frost_as(zone) == example_report.utf8_lossy()
+  })
+}
+
+test "zones whose names differ only by an accent are pointed out" with scenarios {
+  with_example(() => {
+    expect report_with_frost_as("Platéau frost").contains(
+      "  These zones have nearly the same name, but were tested apart: \"Plateau frost\" and \"Platéau frost\"\n"
+    )
   })
 }
 
