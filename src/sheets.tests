@@ -103,6 +103,7 @@ test "a cell out of range is reported with its column" {
     (Sheet.plots, "Pampa,Amaru,0,99999999999999999999,0,0", "capacity"),
     (Sheet.plots, "Pampa,Amaru,0,0,0,181", "longitude"),
     (Sheet.plots, "Pampa, ,0,0,0,0", "community"),
+    (Sheet.zones, "\u{200b},Ñawin", "zone"),
     (Sheet.zones, "\"Two\nlines\",Ñawin", "zone"),
   )
   message = refusal(sheet, row)
@@ -126,12 +127,33 @@ const spellings: List<List<Text>> = [
   ["Ñawin Pampa", "N\u{303}AWIN PAMPA", "ñawin pampa"],
   ["ÑawinPampa", "ñawinpampa"],
   ["Río, \"alto\"", "RI\u{301}O, \"ALTO\"", "río, \"Alto\""],
+  ["T'anta - Pata", "t'anta - pata"],
+  ["Tanta - Pata", "TANTA - PATA"],
 ]
+
+// What a keyboard, a paste or a spreadsheet's autocorrect may put in place of a character.
+table stand_ins(c: Char) -> List<Text> {
+  ' '  => [" ", "  ", "\u{a0}", " \u{a0}", "\u{2009}"]
+  '\'' => ["'", "’", "‘", "ʼ", "´", "`"]
+  '"'  => ["\"", "“", "”"]
+  '-'  => ["-", "\u{2010}", "\u{2011}", "–", "—"]
+  else => []
+}
+
+const invisibles: List<Text> = ["\u{ad}", "\u{200b}", "\u{2060}", "\u{feff}"]
 
 // Writes sheets as untidily as is allowed. A name is given by its row in `spellings`.
 type Typist { rng: Rng }
 
-fn Typist.spell(edit self, name: Size) -> Text { spellings[name][@rng.below(spellings[name].size)] }
+fn Typist.spell(edit self, name: Size) -> Text {
+  var typed = ""
+  for c in spellings[name][@rng.below(spellings[name].size)].chars {
+    typed.add(@rng.choice(stand_ins(c)) else "{c}")
+    if @rng.below(20) == 0 { typed.add(invisibles[@rng.below(invisibles.size)]) }
+  }
+
+  typed
+}
 
 fn Typist.shuffled<T: Copy + Owned>(edit self, items: [T]) -> List<T> {
   var result = copy items
