@@ -6,7 +6,7 @@
 - **Did the old module respect permissions?** We assume so. If it didn't, no permitted plan could be sure to do as well as it does.
 - **May the new plan split a planting, or plant from the reserve?** We assume not, since the spec only speaks of exchanges. A variety that the old plan leaves unplanted stays so. It's listed as exposed, and counted under no zone. If the exchanges leave room for an exposed variety's spare seed, the report names the plot, and leaves the choice to the growers.
 - **Is a plot in no zone safe?** We take the growers at their word, and no test loses it. The report names such plots, in case one was forgotten.
-- **Should zones with nearly the same name be refused?** No other sheet lists the zones, so "Río" and "Rio", or a name typed with two spaces inside it, make two zones. Each is smaller than the real one, which can hide an exposed variety. We take them as typed, and both show as rows in the report's first table.
+- **Should there be a list of zones to check their names against?** No other sheet lists them, so a mistyped name splits a zone in two, which can hide an exposed variety. The report warns of zones whose names differ only in accents, spaces or punctuation, such as "Río" and "Rio", and still prints its plan, since they may really be two. A wrong letter, as in "Forst", only shows as an extra row in the first table. A mistyped community in plots.csv gets a planting list of its own, and none of the other's permissions.
 
 ## Rules that must always hold
 1. No variety goes to a community without its guardians' permission.
@@ -23,5 +23,5 @@
 - When room outside a zone is scarce, varieties with smaller plantings get it first, and those with one copy last.
 - A planting moves only to get its variety out of a zone, or to make room for one that does. Each exchange leaves out any move that it doesn't need, but a planting isn't sent back if a later exchange frees its old room. Exchanges take no account of distance.
 - An exposed variety is given one reason for each zone, the first of these that applies: no seed or one tuber, one copy asked for, room for its spare seed, room that only a trade of one zone for another could use, no room in the permitted plots, no permission, no plot at the right altitude. A plot of capacity 0 is ignored. Each variety is looked at alone, so two may be pointed to the same room.
-- Names match whatever their case, surrounding spaces or way of typing an accent. No two plots may share a name, even in different communities.
+- Names match whatever their case, surrounding or repeated spaces, invisible characters, style of apostrophe, quote or dash, or way of typing an accent. No two plots may share a name, even in different communities.
 - An unknown column is refused, and so is a row that names an unknown variety, an unknown plot or a community with no plot. A repeated row of permissions or zones is ignored.

@@ -3,6 +3,7 @@ import unicode { Align }
 import ./exposure
 import ./obstacles { Obstacle }
 import ./plan { Plan }
+import ./spelling
 import ./spread
 
 type Row = List<Text>
@@ -30,12 +31,25 @@ fn zone_losses(nearest: Plan, plan: Plan) -> Text {
   ])
   section("Varieties that one zone's loss would wipe out", rows, [:left, :right, :right])
     + unzoned_warning(plan)
+    + look_alike_warnings(plan.survey.zones)
 }
 
 fn unzoned_warning(plan: Plan) -> Text {
   names = plan.survey.plots.filter(plot => plot.zones.is_empty()).map(plot => plot.name)
   if names.is_empty() { return "" }
   "  These plots are in no zone, so they count as safe: {names.join(", ")}\n"
+}
+
+// No other sheet lists the zones, so a mistyped name makes a new one, and can hide a threat.
+fn look_alike_warnings(zones: [Text]) -> Text {
+  var warnings = ""
+  for _, alike in zones.group_by(zone => spelling.outline(zone)) {
+    if alike.size == 1 { continue }
+    names = alike.map(zone => "\"{zone}\"").join(" and ")
+    warnings.add("  These zones have nearly the same name, but were tested apart: {names}\n")
+  }
+
+  warnings
 }
 
 fn still_exposed(plan: Plan) -> Text {

@@ -1,6 +1,6 @@
 // Reads a Survey from the growers' four CSV sheets.
 import csv
-import unicode
+import ./spelling
 import ./survey { Latitude, Longitude, Plot, Positive, Survey, Variety }
 
 pub table Sheet | file: Str {
@@ -18,7 +18,7 @@ pub data SheetError { sheet: Sheet, message: Text }
 data BadRow { message: Text }
 
 type Name = Text
-  where not unicode.trim(it).is_empty(), "can't be blank",
+  where not spelling.key(it).is_empty(), "can't be blank",
     not it.chars.any(c => c.is_unsafe_to_print()), "can't hold a control character"
 
 data VarietyRow is csv.Csv {
@@ -112,7 +112,7 @@ fn Builder.add_variety(edit self, row: VarietyRow) {
 
 fn Builder.add_plot(edit self, row: PlotRow) {
   @plots.add(row.plot)
-  community = @communities.get_or_insert(unicode.name_key(row.community), row.community)
+  community = @communities.get_or_insert(spelling.key(row.community), row.community)
   @survey.plots.push(Plot {
     name: row.plot,
     community,
@@ -125,7 +125,7 @@ fn Builder.add_plot(edit self, row: PlotRow) {
 
 fn Builder.permit(edit self, row: PermissionRow) {
   variety = @varieties.id(row.variety)
-  community = @communities.get(unicode.name_key(row.community))
+  community = @communities.get(spelling.key(row.community))
     else fail BadRow { message: "no plot belongs to the community \"{row.community}\"" }
   @survey.varieties[variety].permitted.add(community)
 }
@@ -139,19 +139,19 @@ fn Builder.add_to_zone(edit self, row: ZoneRow) {
   @survey.plots[@plots.id(row.plot)].zones.push_unique(@zones.id(row.zone))
 }
 
-// Numbers the names of one kind of thing, ignoring their case and how their accents were typed.
+// Numbers the names of one kind of thing, however each was typed.
 type Names { kind: Text, ids: Map<Text, Size> = Map() }
 
-fn Names.has(self, name: Str) -> Bool { @ids.has(unicode.name_key(name)) }
+fn Names.has(self, name: Str) -> Bool { @ids.has(spelling.key(name)) }
 
 fn Names.add(edit self, name: Str) {
   if @has(name) {
     fail BadRow { message: "the {@kind} \"{name}\" is listed twice" }
   }
 
-  @ids[unicode.name_key(name)] = @ids.size
+  @ids[spelling.key(name)] = @ids.size
 }
 
 fn Names.id(self, name: Str) -> Size {
-  @ids.get(unicode.name_key(name)) else fail BadRow { message: "there's no {@kind} \"{name}\"" }
+  @ids.get(spelling.key(name)) else fail BadRow { message: "there's no {@kind} \"{name}\"" }
 }
