@@ -76,6 +76,20 @@ test "scarce room goes where it saves the most varieties" {
   expect spread_plots(plots, [lone, in_first_two(), small, small]) == [[0], [0, 1], [1, 2], [1, 2]]
 }
 
+test "a lone copy doesn't take the room that a variety needs to leave its second zone" {
+  plots = [
+    plot_of(4, [frost, hail]),
+    plot_of(4, [frost, hail]),
+    plot_of(4, [frost]),
+    plot_of(4, [blight]),
+    plot_of(4, [blight, hail]),
+  ]
+  nearest = plan_of(plots, [in_first_two(), allotment_of([(4, 4)])])
+  suitable = [Set<PlotId>.of([0, 1, 2, 3]), Set<PlotId>.of([3, 4])]
+  expect plots_of(across_zones(Plan.checked(nearest.survey, suitable, nearest.allotments)))
+    == [[0, 3], [4]]
+}
+
 // The model: does this rearrangement keep the rules, save a variety from a zone and expose none?
 fn is_better(plan: Plan, other: [Allotment]) -> Bool {
   plots = plan.survey.plots
