@@ -1,6 +1,7 @@
 import ./drawn { Season }
 import ./fixtures { allotment_of, blight, frost, hail, plan_of, plot_of }
-import ./survey { PlotId }
+import ./plan { Planting }
+import ./survey { PlotId, Survey }
 
 // Returns each variety's plots after spreading.
 fn spread_plots(plots: [Plot], allotments: [Allotment]) -> List<List<PlotId>> {
@@ -88,6 +89,50 @@ test "a lone copy doesn't take the room that a variety needs to leave its second
   suitable = [Set<PlotId>.of([0, 1, 2, 3]), Set<PlotId>.of([3, 4])]
   expect plots_of(across_zones(Plan.checked(nearest.survey, suitable, nearest.allotments)))
     == [[0, 3], [4]]
+}
+
+// Returns whether the variety survives every zone in `plan` that it does in `other`.
+fn fares_as_well(id: VarietyId, plan: Plan, other: Plan) -> Bool {
+  exposure.threats(plan.allotments[id].plantings, plan.survey.plots).all(zone => {
+    exposure.threats(other.allotments[id].plantings, other.survey.plots).has(zone)
+  })
+}
+
+test "the smallest variety fares as well as if no other could move" (season: Season) {
+  nearest = season.plan()
+  smallest = nearest.allotments.find_min_by(allotment => {
+    (allotment.plantings.size == 1, allotment.planted() / allotment.plantings.size)
+  }) else panic("a season has varieties")
+
+  var pinned = plots_of(nearest).map(plots => Set.of(plots))
+  pinned[smallest] = nearest.suitable[smallest]
+  alone = across_zones(Plan.checked(nearest.survey, pinned, nearest.allotments))
+  expect fares_as_well(smallest, across_zones(nearest), alone)
+}
+
+test "lone copies that want room never cost another variety a zone" (season: Season) {
+  nearest = season.plan()
+  (survey, allotments) = (nearest.survey, nearest.allotments)
+
+  // The lone copies either aren't planted, or start in a plot of their own that's in every zone.
+  home = survey.plots.size
+  plots = survey.plots + [plot_of(99, [frost, blight, hail], "amaru")]
+  var varieties = copy survey.varieties, suitable = copy nearest.suitable
+  var unplanted = copy allotments, planted = copy allotments
+  for id, allotment in allotments {
+    [Planting { tubers, .. }] = allotment.plantings else continue
+    varieties[id].permitted.add("amaru")
+    suitable[id].add(home)
+    unplanted[id] = allotment_of([], tubers)
+    planted[id] = allotment_of([(home, tubers)])
+  }
+
+  larger = Survey { ..survey, varieties, plots }
+  with_lone = across_zones(Plan.checked(larger, suitable, planted))
+  without = across_zones(Plan.checked(larger, suitable, unplanted))
+  for id, allotment in allotments {
+    if allotment.plantings.size > 1 { expect fares_as_well(id, with_lone, without) }
+  }
 }
 
 // The model: does this rearrangement keep the rules, save a variety from a zone and expose none?
