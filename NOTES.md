@@ -20,7 +20,7 @@
 - The old module splits a variety's seed evenly among its copies, and gives every variety a first copy before any gets a second. Varieties with the fewest permitted, suitable plots go first.
 - A copy goes to the nearest plot that holds all of it, or else as much as fits goes to the roomiest. Seed that finds no room is added to the reserve.
 - Both ends of a variety's range of altitudes are suitable.
-- When room outside a zone is scarce, varieties with smaller plantings get it first, and those with one copy last.
+- Varieties take turns at scarce room, those with the smallest average planting first, and each gets out of as many zones as it can in its turn. Those with one copy wait until no other can be helped.
 - A planting moves only to get its variety out of a zone, or to make room for one that does. Each exchange leaves out any move that it doesn't need, but a planting isn't sent back if a later exchange frees its old room. Exchanges take no account of distance.
 - An exposed variety is given one reason for each zone, the first of these that applies: no seed or one tuber, one copy asked for, room for its spare seed, room that only a trade of one zone for another could use, no room in the permitted plots, no permission, no plot at the right altitude. A plot of capacity 0 is ignored. Each variety is looked at alone, so two may be pointed to the same room.
 - Names match whatever their case, surrounding or repeated spaces, invisible characters, style of apostrophe, quote or dash, or way of typing an accent. No two plots may share a name, even in different communities.

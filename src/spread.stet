@@ -57,7 +57,10 @@ pub fn across_zones(nearest: Plan) -> Plan {
   // The old plan is kept unless the new one saves some variety from some zone.
   claim result.allotments == nearest.allotments or saves_a_variety(nearest, result)
 
-  order = by_priority(nearest)
+  // A lone copy can shed a threat but is usually still exposed, so it only gets room that's left.
+  planted = by_size(nearest)
+  several = planted.filter(id => nearest.allotments[id].plantings.size > 1)
+  lone = planted.filter(id => nearest.allotments[id].plantings.size == 1)
 
   // One exchange can clear the way for a variety that was stuck, so it takes several passes.
   var plan = nearest, search = Search.new(nearest), is_improving = true
@@ -69,36 +72,55 @@ pub fn across_zones(nearest: Plan) -> Plan {
     // Each exchange removes a threat and adds none, so this ends.
     decreases total_threats(plan.allotments, nearest.survey.plots) + Int(is_improving)
 
-    is_improving = false
-    for variety in order {
-      invariant plan.allotments == nearest.allotments or saves_a_variety(nearest, plan)
-
-      moves = search.find_exchange(plan, variety) else continue
-      spec before = plan
-
-      // allow(slow-guard): an exchange has only a few moves.
-      exchange_safely(edit plan, moves)
+    spec before = plan
+    is_improving =
+      take_turns(edit plan, edit search, several) or take_turns(edit plan, edit search, lone)
+    if is_improving {
       proof threats_fall(before, plan)
-      search.record(plan, moves)
-      is_improving = true
     }
   }
 
   plan
 }
 
+// Gets each variety in turn out of as many zones as it can. Returns whether anything moved.
+fn take_turns(edit plan: Plan, edit search: Search, varieties: [VarietyId]) -> Bool {
+  claim terminates
+  claim harms_no_variety(old plan, plan)
+  claim if result { saves_a_variety(old plan, plan) } else { identical(plan, old plan) }
+
+  var has_moved = false
+  for variety in varieties {
+    invariant harms_no_variety(old plan, plan)
+    invariant if has_moved { saves_a_variety(old plan, plan) } else { identical(plan, old plan) }
+
+    while search.find_exchange(plan, variety) is some(moves) {
+      invariant harms_no_variety(old plan, plan)
+      invariant if has_moved { saves_a_variety(old plan, plan) } else { identical(plan, old plan) }
+      decreases total_threats(plan.allotments, (old plan).survey.plots)
+
+      spec before = plan
+
+      // allow(slow-guard): an exchange has only a few moves.
+      exchange_safely(edit plan, moves)
+      proof threats_fall(before, plan)
+      search.record(plan, moves)
+      has_moved = true
+    }
+  }
+
+  has_moved
+}
+
 // Room outside a zone may be scarce, and it saves the most varieties if those with the smallest
-// plantings get it first. A lone copy goes last, since it can shed a threat but is still exposed.
-fn by_priority(plan: Plan) -> List<VarietyId> {
+// plantings get it first.
+fn by_size(plan: Plan) -> List<VarietyId> {
   var planted = List<VarietyId>()
   for id, allotment in plan.allotments {
     if not allotment.plantings.is_empty() { planted.push(id) }
   }
 
-  planted.sorted_by(id => {
-    copies = plan.allotments[id].plantings.size
-    (copies == 1, plan.allotments[id].planted() / copies)
-  })
+  planted.sorted_by(id => plan.allotments[id].planted() / plan.allotments[id].plantings.size)
 }
 
 // The search isn't proved, so what it proposes is checked, here and in `exchange`.
