@@ -1,0 +1,53 @@
+#!/usr/bin/env python3
+"""Checks that $PROGRAM takes seconds and not minutes on a hard season of full size."""
+import os
+import random
+import resource
+import subprocess
+import sys
+
+sys.dont_write_bytecode = True
+
+from seasons import invent, write_sheets
+
+# An ordinary season takes about 2 s, not counting Python. Times are compared with that, so that they mean the same
+# on a slower machine.
+MAX_SLOWDOWN = 40
+
+
+def full_size(most_tubers=40, room=1, has_drought=False):
+    season = invent(0, variety_count=4000, plot_count=600, community_count=30, room=room * most_tubers / 40)
+    rng = random.Random(1)
+    for name, variety in season.varieties.items():
+        season.varieties[name] = variety._replace(stock=variety.reserve + rng.randint(0, most_tubers))
+    if has_drought:
+        season.zones["drought"] = {name for n, name in enumerate(season.plots) if n % 30 >= 4}
+    return season
+
+
+def cpu_seconds(season, limit=600):
+    """Returns how long the program took, and fails if it doesn't finish within the limit."""
+
+    def set_limit():
+        resource.setrlimit(resource.RLIMIT_CPU, (limit, limit))
+
+    write_sheets(season)
+    before = resource.getrusage(resource.RUSAGE_CHILDREN).ru_utime
+    code = subprocess.run([os.environ["PROGRAM"], "."], stdout=subprocess.DEVNULL, preexec_fn=set_limit).returncode
+    seconds = resource.getrusage(resource.RUSAGE_CHILDREN).ru_utime - before
+    assert code == 0, f"it ended with {code} after {seconds:.0f} s, and had {limit} s"
+    return seconds
+
+
+def time_limit():
+    return round(MAX_SLOWDOWN * cpu_seconds(full_size()))
+
+
+def main():
+    # The plots are full, and plantings of many sizes are waiting to leave one large zone.
+    seconds = cpu_seconds(full_size(most_tubers=400, room=0.9, has_drought=True), time_limit())
+    print(f"it took {seconds:.0f} s")
+
+
+if __name__ == "__main__":
+    main()
