@@ -1,0 +1,38 @@
+#!/usr/bin/env python3
+"""Times $PROGRAM on full-size seasons in each mix of the things that make the search harder. It takes several minutes.
+
+    stet build && PROGRAM=$PWD/tmp/main slow/shapes.py
+"""
+import contextlib
+import itertools
+import sys
+import tempfile
+from pathlib import Path
+
+sys.dont_write_bytecode = True
+sys.path.insert(0, str(Path(__file__).resolve().parent.parent / "test"))
+
+from speed import cpu_seconds, full_size, time_limit
+
+
+def let_everything_grow_anywhere(season):
+    communities = {plot.community for plot in season.plots.values()}
+    season.permissions.update(itertools.product(season.varieties, communities))
+    for name, variety in season.varieties.items():
+        season.varieties[name] = variety._replace(min_altitude=0, max_altitude=5000)
+
+
+def main():
+    limit = time_limit()
+    shapes = itertools.product((40, 400), (0.9, 1.2), (False, True), (False, True))
+    for most_tubers, room, has_drought, is_open in shapes:
+        print(f"{most_tubers=} {room=} {has_drought=} {is_open=}", end=": ", flush=True)
+        season = full_size(most_tubers, room, has_drought)
+        if is_open:
+            let_everything_grow_anywhere(season)
+        print(f"{cpu_seconds(season, limit):.0f} s")
+
+
+if __name__ == "__main__":
+    with tempfile.TemporaryDirectory() as folder, contextlib.chdir(folder):
+        main()
