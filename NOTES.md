@@ -7,6 +7,7 @@
 - **May the new plan split a planting, or plant from the reserve?** We assume not, since the spec only speaks of exchanges. A variety that the old plan leaves unplanted stays so. It's listed as exposed, and counted under no zone. If the exchanges leave room for an exposed variety's spare seed, the report names the plot, and leaves the choice to the growers.
 - **Is a plot in no zone safe?** We take the growers at their word, and no test loses it. The report names such plots, in case one was forgotten.
 - **Should there be a list of zones to check their names against?** No other sheet lists them, so a mistyped name splits a zone in two, which can hide an exposed variety. The report warns of zones whose names differ only in accents, spaces or punctuation, such as "Río" and "Rio", and still prints its plan, since they may really be two. A wrong letter, as in "Forst", only shows as an extra row in the first table. A mistyped community in plots.csv gets a planting list of its own, and none of the other's permissions.
+- **Should the search give up after a set time?** We assume that a saved variety is worth a wait, so it runs until nothing helps. With 4,000 varieties of thousands of tubers each, in full plots, that takes from two minutes to more than ten.
 
 ## Rules that must always hold
 1. No variety goes to a community without its guardians' permission.
