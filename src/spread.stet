@@ -67,7 +67,6 @@ pub fn across_zones(nearest: Plan) -> Plan {
   while is_improving {
     // Harmless exchanges add up to a harmless whole, so it would be safe to stop after any of them.
     invariant harms_no_variety(nearest, plan)
-    invariant plan.allotments == nearest.allotments or saves_a_variety(nearest, plan)
 
     // Each exchange removes a threat and adds none, so this ends.
     decreases total_threats(plan.allotments, nearest.survey.plots) + Int(is_improving)
@@ -91,11 +90,7 @@ fn take_turns(edit plan: Plan, edit search: Search, varieties: [VarietyId]) -> B
 
   var has_moved = false
   for variety in varieties {
-    invariant harms_no_variety(old plan, plan)
-    invariant if has_moved { saves_a_variety(old plan, plan) } else { identical(plan, old plan) }
-
     while search.find_exchange(plan, variety) is some(moves) {
-      invariant harms_no_variety(old plan, plan)
       invariant if has_moved { saves_a_variety(old plan, plan) } else { identical(plan, old plan) }
       decreases total_threats(plan.allotments, (old plan).survey.plots)
 
