@@ -4,10 +4,12 @@
 - **Does a reserve save a variety?** We assume not, since a tuber doesn't keep past its season. A zone's loss wipes out a variety when all of its plantings are in that zone, whatever is in store.
 - **Which number never rises?** It could be each zone's count, the worst zone's, or the count of varieties that some zone would wipe out. We keep all three, by never exposing a variety to a zone that it would have survived. So one variety is never put at risk to save two.
 - **Did the old module respect permissions?** We assume so. If it didn't, no permitted plan could be sure to do as well as it does.
-- **May the new plan split a planting, or plant from the reserve?** We assume not, since the spec only speaks of exchanges. A variety that the old plan leaves unplanted stays so. It's listed as exposed, and counted under no zone. If the exchanges leave room for an exposed variety's spare seed, the report names the plot, and leaves the choice to the growers.
+- **May the new plan split a planting, or plant from the reserve?** We assume not, since the spec only speaks of exchanges. A variety that the old plan leaves unplanted stays so. It's listed as exposed, and counted under no zone. If the exchanges leave room for an exposed variety's spare seed, the report names the plot, and leaves the choice to the growers. This can cost a variety: one with two copies of 50 stays exposed, with "no room", beside an empty safe plot that holds 49.
+- **Should seed that the old module leaves over top up a copy?** We assume not. Given 100 tubers, two copies, and plots that hold 1,000 and 5, it plants 50 and 5, and the other 45 go to the reserve. Only the table of stock shows it.
+- **Should "needs permission" leave out communities whose plots are full or too small?** We name them all, since a new permission changes the old plan too, and so the room. The growers may then ask the guardians in vain.
 - **Is a plot in no zone safe?** We take the growers at their word, and no test loses it. The report names such plots, in case one was forgotten.
 - **Should there be a list of zones to check their names against?** No other sheet lists them, so a mistyped name splits a zone in two, which can hide an exposed variety. The report warns of zones whose names differ only in accents, spaces or punctuation, such as "Río" and "Rio", and still prints its plan, since they may really be two. A wrong letter, as in "Forst", only shows as an extra row in the first table. A mistyped community in plots.csv gets a planting list of its own, and none of the other's permissions.
-- **Should the search give up after a set time?** We assume that a saved variety is worth a wait, so it runs until nothing helps. With 4,000 varieties of thousands of tubers each, in full plots, that takes from two minutes to more than ten.
+- **Should the search give up after a set time?** We assume that a saved variety is worth a wait, so it runs until nothing helps. With 4,000 varieties of thousands of tubers each, in full plots, that takes from two to fifteen minutes.
 
 ## Rules that must always hold
 1. No variety goes to a community without its guardians' permission.
