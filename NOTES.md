@@ -4,27 +4,41 @@
 - **Does a reserve save a variety?** We assume not, since a tuber doesn't keep past its season. A zone's loss wipes out a variety when all of its plantings are in that zone, whatever is in store.
 - **Which number never rises?** It could be each zone's count, the worst zone's, or the count of varieties that some zone would wipe out. We keep all three, by never exposing a variety to a zone that it would have survived. So one variety is never put at risk to save two.
 - **Did the old module respect permissions?** We assume so. If it didn't, no permitted plan could be sure to do as well as it does.
-- **May the new plan split a planting, or plant from the reserve?** We assume not, since the spec only speaks of exchanges. A variety that the old plan leaves unplanted stays so. It's listed as exposed, and counted under no zone. If the exchanges leave room for an exposed variety's spare seed, the report names the plot, and leaves the choice to the growers. This can cost a variety: one with two copies of 50 stays exposed, with "no room", beside an empty safe plot that holds 49.
-- **Should seed that the old module leaves over top up a copy?** We assume not. Given 100 tubers, two copies, and plots that hold 1,000 and 5, it plants 50 and 5, and the other 45 go to the reserve. Only the table of stock shows it.
-- **Should "needs permission" leave out communities whose plots are full or too small?** We name them all, since a new permission changes the old plan too, and so the room. The growers may then ask the guardians in vain.
+- **Should resizing make room for a variety that the old plan leaves unplanted?** The ticket gives turns only to planted varieties, so it stays unplanted, even where cutting could free a copy's room, and topping up may fill the places that it could have had. It's listed as exposed, and counted under no zone. If the final plan has empty places for it, the report names the plot.
 - **Is a plot in no zone safe?** We take the growers at their word, and no test loses it. The report names such plots, in case one was forgotten.
-- **Should there be a list of zones to check their names against?** No other sheet lists them, so a mistyped name splits a zone in two, which can hide an exposed variety. The report warns of zones whose names differ only in accents, spaces or punctuation, such as "Río" and "Rio", and still prints its plan, since they may really be two. A wrong letter, as in "Forst", only shows as an extra row in the first table. A mistyped community in plots.csv gets a planting list of its own, and none of the other's permissions.
-- **Should the search give up after a set time?** We assume that a saved variety is worth a wait, so it runs until nothing helps. With 4,000 varieties of thousands of tubers each, in full plots, that takes from two to fifteen minutes.
 
 ## Rules that must always hold
+The new plan is the one that's printed, resized or not. N is the number that `--resize` is given.
+
 1. No variety goes to a community without its guardians' permission.
 2. Each variety's planted and reserved tubers add up exactly to its stock.
 3. No plot is overfilled.
 4. The number of varieties that one zone's loss would wipe out never rises from the old plan to the new.
 5. No variety is planted where the old module finds the altitude unsuitable.
-6. Spreading never costs a variety a copy or a planted tuber, and never touches its reserve.
+6. The exchanges never cost a variety a copy or a planted tuber, and never touch its reserve.
+7. Resizing never costs a variety a copy, gives it more than were asked for, cuts a copy below N, or plants the reserve that was asked for.
+8. Resizing exposes no variety to a zone that it would have survived without resizing.
 
 ## Other rules
 - The old module splits a variety's seed evenly among its copies, and gives every variety a first copy before any gets a second. Varieties with the fewest permitted, suitable plots go first.
 - A copy goes to the nearest plot that holds all of it, or else as much as fits goes to the roomiest. Seed that finds no room is added to the reserve.
 - Both ends of a variety's range of altitudes are suitable.
-- Varieties take turns at scarce room, those with the smallest average planting first, and each gets out of as many zones as it can in its turn. Those with one copy wait until no other can be helped.
-- A planting moves only to get its variety out of a zone, or to make room for one that does. Each exchange leaves out any move that it doesn't need, but a planting isn't sent back if a later exchange frees its old room. Exchanges take no account of distance.
-- An exposed variety is given one reason for each zone, the first of these that applies: no seed or one tuber, one copy asked for, room for its spare seed, room that only a trade of one zone for another could use, no room in the permitted plots, no permission, no plot at the right altitude. A plot of capacity 0 is ignored. Each variety is looked at alone, so two may be pointed to the same room.
+- In the exchanges, varieties take turns at scarce room, those with the smallest average planting first, and each gets out of as many zones as it can in its turn. Those with one copy wait until no other can be helped.
+- In the exchanges, a planting moves only to get its variety out of a zone, or to make room for one that does. Each exchange leaves out any move that it doesn't need, but a planting isn't sent back if a later exchange frees its old room. Exchanges take no account of distance.
+- The exchanges run until nothing helps, with no time limit.
+- An exposed variety is given one reason for each zone, the first of these that applies: no seed or one tuber, one copy asked for, too little seed for a second copy (only with `--resize`), room for its spare seed, room that only a trade of one zone for another could use, no room in the permitted plots, no permission, no plot at the right altitude. A plot of capacity 0 is ignored. Each variety is looked at alone, so two may be pointed to the same room.
+- "Needs permission" names communities whose plots are full or too small too.
+- No sheet lists the zones. Those whose names differ only in accents, spaces or punctuation get a warning, and are still tested apart. A mistyped community in plots.csv gets a planting list of its own, and none of the other's permissions.
 - Names match whatever their case, surrounding or repeated spaces, invisible characters, style of apostrophe, quote or dash, or way of typing an accent. No two plots may share a name, even in different communities.
 - An unknown column is refused, and so is a row that names an unknown variety, an unknown plot or a community with no plot. A repeated row of permissions or zones is ignored.
+
+## Rules of resizing
+With `--resize N`, rescues and then topping up follow the exchanges. Spare seed is a variety's unplanted seed beyond the reserve asked for, and "first" means in the sheets.
+- N is a whole number of at least 1, however large. Anything else exits with 2, and prints no plan.
+- Planted varieties take turns in sheet order, each making every rescue it can, until a whole round makes none. A rescue puts a copy in a permitted, suitable plot where the variety has none. It gets the variety out of a zone, and exposes it to no new one.
+- A variety with fewer copies than asked for may add one of N tubers, from its spare seed, and then by cutting its own copies. One with two or more copies may move one, which arrives with N tubers, or whole if it's smaller. The rest becomes spare seed.
+- The copy takes the plot's empty places, and then room made by cutting the copies there, whose tubers become their varieties' spare seed. Cutting takes just what's needed, a tuber at a time from the largest copy (on a tie, the first variety or plot), and never takes a copy below N.
+- Among possible rescues, the order of preference is: the fewest zones still exposed to, adding over moving, the fewest tubers cut from other varieties, the first plot to go to, moving the smallest copy, the first plot to leave.
+- In topping up, each variety has one turn, fewest planted tubers first, ties in sheet order. It plants its spare seed a tuber at a time, in its smallest copy whose plot has an empty place (on a tie, the first plot).
+- Huge stocks don't slow either stage.
+- The reasons describe the final plan. Only unplanted varieties get the one about spare seed. For a planted variety, room means room for a rescue's copy, counting what cutting could free, and the first plot that has it is named. So a variety with one copy needs room for N, even if that copy is smaller.
