@@ -1,4 +1,4 @@
-// papas FOLDER
+// papas FOLDER [--resize N]
 //
 // Reads the growers' sheets from FOLDER, and prints where to plant each variety.
 import cli
@@ -6,15 +6,33 @@ import io
 import system
 import ./old_module
 import ./report
+import ./resize
 import ./sheets { Sheet, Sheets }
 import ./spread
+import ./survey { Positive }
 
 // Spreads seed potatoes across hazard zones, and prints the planting lists.
 data Options {
-  folder: cli.File,  // has varieties.csv, plots.csv, permissions.csv and zones.csv
+  folder: cli.File,   // has varieties.csv, plots.csv, permissions.csv and zones.csv
+  resize: CopySize?,  // resize copies too, where N is the fewest tubers worth planting as one
 }
 
-Options is cli.Cli { folder as "FOLDER" }
+Options is cli.Cli { folder as "FOLDER", resize as "--resize N" }
+
+data CopySize { tubers: Positive }
+
+CopySize is Shown {
+  fn text(self) -> Text { "{@tubers}" }
+}
+
+CopySize is FromText {
+  misfit = "must be a whole number of at least 1"
+
+  // No stock is above the largest Size, so any larger number gives the same plan as that does.
+  fn read(text: Str) -> CopySize? {
+    CopySize { tubers: try Positive.of(try text.bytes.parse_size_clamped()) }
+  }
+}
 
 const bad_old_plan: u8 = 1
 const bad_input: u8 = 2
@@ -43,8 +61,10 @@ fn main() -> u8 {
     return complain(bad_old_plan, "the old module's plan can't be used: {rule.message}")
   }
 
-  plan = spread.across_zones(nearest)
-  io.write_stdout(report.render(nearest, plan)) catch e {
+  min_copy = options.resize?.tubers
+  var plan = spread.across_zones(nearest)
+  if min_copy is not none { resize.copies(edit plan) }
+  io.write_stdout(report.render(nearest, plan, min_copy)) catch e {
     return complain(lost_output, "the output is incomplete: {e}")
   }
 

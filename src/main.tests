@@ -93,3 +93,108 @@ test "an old plan that breaks a rule gives no plan" with scenarios {
     }
   })
 }
+
+// The sheets are given without their headings.
+fn with_season(rows: Sheets, scene: fn()) {
+  scenarios.run(main, autostart: false, () => {
+    write_file("season/varieties.csv", "{variety_columns}\n{rows.varieties}")
+    write_file(
+      "season/plots.csv",
+      "plot,community,altitude,capacity,latitude,longitude\n{rows.plots}",
+    )
+    write_file("season/permissions.csv", "variety,community\n{rows.permissions}")
+    write_file("season/zones.csv", "zone,plot\n{rows.zones}")
+    scene()
+  })
+}
+
+fn expect_report(rows: Sheets, options: Str, expected: Str) {
+  with_season(rows, () => {
+    expect run_command("season {options}") == CommandResult { stdout: "{expected}\n" }
+  })
+}
+
+test "--resize needs a whole number of at least 1" with scenarios {
+  value = each("0", "-3", "2.5", "1e3", "many", "")
+  with_example(() => {
+    outcome = run_command(". --resize={value}")
+    expect outcome.exit_code == 2 and outcome.stdout == ""
+    expect outcome.stderr.contains("--resize")
+      and outcome.stderr.contains("a whole number of at least 1")
+  })
+}
+
+test "--resize takes a number of any size" with scenarios {
+  with_example(() => {
+    expect run_command("--resize 1{"0".repeat(40)} .") == CommandResult {
+      stdout: "{example_report.utf8_lossy()}\nTubers planted: 69 in the old plan, 69 in the new\n",
+    }
+  })
+}
+
+test "seed that the old module leaves over tops up a copy" with scenarios {
+  season = Sheets {
+    varieties: "Puka,104,4,2,3600,4300,0,0",
+    plots: "Pampa,Amaru,3900,1000,0,0\nMoqo,Amaru,3900,5,0,1",
+    permissions: "Puka,Amaru",
+    zones: "Frost,Pampa",
+  }
+
+  with_season(season, () => {
+    printed = run_command("season --resize 4").stdout
+    expect printed.contains(
+      "    Puka  95  (old plan: 50 in Pampa)\n  Moqo: 5 of 5 tubers\n    Puka  5\n"
+    )
+    expect printed.ends_with("\n\nTubers planted: 55 in the old plan, 100 in the new\n")
+  })
+}
+
+test "without --resize, a copy isn't cut to fit" with scenarios {
+  season = Sheets {
+    varieties: """
+      Puma Maki,104,4,2,3600,4300,-13.4,-71.8
+      """,
+    plots: """
+      Hatun Pampa,Amaru,3900,60,-13.41,-71.8
+      Qocha Pata,Amaru,3900,60,-13.42,-71.8
+      Mayu Pata,Sacaca,3900,49,-13.43,-71.8
+      """,
+    permissions: """
+      Puma Maki,Amaru
+      Puma Maki,Sacaca
+      """,
+    zones: """
+      Frost,Hatun Pampa
+      Frost,Qocha Pata
+      Blight,Mayu Pata
+      """,
+  }
+
+  expect_report(
+    season,
+    "",
+    """
+      Varieties that one zone's loss would wipe out
+        Zone lost              Old plan  New plan
+        Frost                         1         1
+        Blight                        0         0
+        (exposed to any zone)         1         1
+
+      Varieties still exposed
+        Puma Maki  Frost  no room was found for a safe copy
+
+      Planting list for Amaru
+        Hatun Pampa: 50 of 60 tubers
+          Puma Maki  50
+        Qocha Pata: 50 of 60 tubers
+          Puma Maki  50
+
+      Planting list for Sacaca
+        Mayu Pata: 0 of 49 tubers
+
+      Seed stock
+        Variety    Copies  Planted  Reserved  Stock
+        Puma Maki  2 of 2      100         4    104
+      """,
+  )
+}

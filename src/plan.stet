@@ -218,3 +218,33 @@ pub fn Plan.exchange(edit self, moves: [Move]) {
     @loads[move.to] += move.tubers
   }
 }
+
+// Returns the variety's unplanted seed beyond the reserve that was asked for.
+pub fn Plan.spare_seed(self, variety: VarietyId) -> Size {
+  @allotments[variety].reserved - @survey.varieties[variety].reserve
+}
+
+pub fn Plan.empty_places(self, plot: PlotId) -> Size { @survey.plots[plot].capacity - @loads[plot] }
+
+// Names a planting by its place in its variety's allotment, which it keeps if it's moved or
+// resized.
+pub data CopyId { variety: VarietyId, index: Size }
+
+pub fn Plan.planting(self, id: CopyId) -> Planting { @allotments[id.variety].plantings[id.index] }
+
+// Returns the variety's copies, in the order of the sheet of plots.
+pub fn Plan.copies_of(self, variety: VarietyId) -> List<CopyId> {
+  List
+    .filled_by(@allotments[variety].plantings.size, index => CopyId { variety, index })
+    .sorted_by(id => @planting(id).plot)
+}
+
+// Plants some spare seed in a copy, or if `extra` is negative, cuts the copy to make spare seed.
+pub fn Plan.resize_copy(edit self, id: CopyId, extra: Int) {
+  require extra <= @spare_seed(id.variety), extra <= @empty_places(@planting(id).plot)
+
+  plot = @planting(id).plot
+  @allotments[id.variety].plantings[id.index].tubers += extra
+  @allotments[id.variety].reserved -= extra
+  @loads[plot] += extra
+}

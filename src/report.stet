@@ -2,19 +2,22 @@
 import unicode { Align }
 import ./exposure
 import ./obstacles { Obstacle }
-import ./plan { Plan }
+import ./plan { Plan, Planting }
 import ./spelling
 import ./spread
+import ./survey { Plot, Positive }
 
 type Row = List<Text>
 
-pub fn render(nearest: Plan, plan: Plan) -> Text {
+// `min_copy` is the fewest tubers worth planting as a copy, or none if the plan wasn't resized.
+pub fn render(nearest: Plan, plan: Plan, min_copy: Positive? = none) -> Text {
   // The plan whose lists are printed is never the worse of the two.
   proved require spread.harms_no_variety(nearest, plan)
 
   var sections: List<Text> = [zone_losses(nearest, plan), still_exposed(plan)]
   sections.append(planting_lists(nearest, plan))
   sections.push(stock(plan))
+  if min_copy is not none { sections.push(totals(nearest, plan)) }
   sections.join("\n")
 }
 
@@ -97,8 +100,8 @@ fn planting_lists(nearest: Plan, plan: Plan) -> List<Text> {
   for id, allotment in plan.allotments {
     for index, planting in allotment.plantings {
       var row: Row = [survey.varieties[id].name, "{planting.tubers}"]
-      old_plot = nearest.allotments[id].plantings[index].plot
-      if old_plot != planting.plot { row.push("(old plan: {survey.plots[old_plot].name})") }
+      before = nearest.allotments[id].plantings[index]
+      if change_note(before, planting, survey.plots) is some(note) { row.push(note) }
       rows_by_plot[planting.plot].push(row)
     }
   }
@@ -110,6 +113,13 @@ fn planting_lists(nearest: Plan, plan: Plan) -> List<Text> {
   }
 
   lists.map((community, list) => "Planting list for {community}\n{indented(list)}")
+}
+
+fn change_note(before: Planting, after: Planting, plots: [Plot]) -> Text? {
+  old_plot = plots[before.plot].name
+  if after.tubers != before.tubers { return "(old plan: {before.tubers} in {old_plot})" }
+  if after.plot != before.plot { return "(old plan: {old_plot})" }
+  none
 }
 
 fn stock(plan: Plan) -> Text {
@@ -127,6 +137,13 @@ fn stock(plan: Plan) -> Text {
 
   section("Seed stock", rows, [:left, :right, :right, :right, :right])
 }
+
+fn totals(nearest: Plan, plan: Plan) -> Text {
+  "Tubers planted: {total_planted(nearest)} in the old plan, {total_planted(plan)} in the new\n"
+}
+
+// Each plot's load fits in an Int, but their sum may not.
+fn total_planted(plan: Plan) -> i128 { plan.loads.sum(load => i128(load)) }
 
 fn section(title: Str, rows: [Row], alignments: [Align]) -> Text {
   "{title}\n{indented(unicode.format_table(rows, alignments))}"

@@ -1,4 +1,4 @@
-import ./fixtures { plot_of }
+import ./fixtures { allotment_of, plan_of, plot_of }
 import ./survey { Survey }
 
 // Each row has names that one zone might be given by mistake, and that aren't matched when the
@@ -28,4 +28,15 @@ test "the warnings name just the zones that may be one" (picks: [(u8, u8); 5]) {
   })
 
   expect warned == meant.values().filter(names => names.size > 1).map(names => names.join(" and "))
+}
+
+test "the tubers planted may add up to more than an Int holds" {
+  most = Size.largest()
+  plan = plan_of(
+    List.filled(128, plot_of(most)),
+    List.filled_by(128, plot => allotment_of([(plot, most)])),
+  )
+  expect render(plan, plan, min_copy: 1).ends_with(
+    "\n\nTubers planted: 9223372036854775808 in the old plan, 9223372036854775808 in the new\n"
+  )
 }
