@@ -198,3 +198,132 @@ test "without --resize, a copy isn't cut to fit" with scenarios {
       """,
   )
 }
+
+test "a copy is cut to fit a safe plot, and the rest tops up the other" with scenarios {
+  season = Sheets {
+    varieties: """
+      Puma Maki,104,4,2,3600,4300,-13.4,-71.8
+      """,
+    plots: """
+      Hatun Pampa,Amaru,3900,60,-13.41,-71.8
+      Qocha Pata,Amaru,3900,60,-13.42,-71.8
+      Mayu Pata,Sacaca,3900,49,-13.43,-71.8
+      """,
+    permissions: """
+      Puma Maki,Amaru
+      Puma Maki,Sacaca
+      """,
+    zones: """
+      Frost,Hatun Pampa
+      Frost,Qocha Pata
+      Blight,Mayu Pata
+      """,
+  }
+
+  expect_report(
+    season,
+    "--resize 5",
+    """
+      Varieties that one zone's loss would wipe out
+        Zone lost              Old plan  New plan
+        Frost                         1         0
+        Blight                        0         0
+        (exposed to any zone)         1         0
+
+      No variety is still exposed.
+
+      Planting list for Amaru
+        Hatun Pampa: 0 of 60 tubers
+        Qocha Pata: 51 of 60 tubers
+          Puma Maki  51  (old plan: 50 in Qocha Pata)
+
+      Planting list for Sacaca
+        Mayu Pata: 49 of 49 tubers
+          Puma Maki  49  (old plan: 50 in Hatun Pampa)
+
+      Seed stock
+        Variety    Copies  Planted  Reserved  Stock
+        Puma Maki  2 of 2      100         4    104
+
+      Tubers planted: 100 in the old plan, 100 in the new
+      """,
+  )
+}
+
+test "a rescue that leaves two zones comes before one that cuts nothing" with scenarios {
+  season = Sheets {
+    varieties: """
+      Puma Maki,41,0,2,3600,4300,-13.4,-71.8
+      Ruk'i,12,0,1,4100,4300,-13.4,-71.8
+      Leqechu,10,0,1,3600,3700,-13.4,-71.8
+      """,
+    plots: """
+      Hatun Pampa,Amaru,3900,21,-13.41,-71.8
+      Qocha Pata,Amaru,3900,20,-13.42,-71.8
+      Inti Moqo,Sacaca,3900,8,-13.43,-71.8
+      Rumi Kancha,Paru Paru,4200,12,-13.44,-71.8
+      Mayu Pata,Paru Paru,3650,12,-13.45,-71.8
+      """,
+    permissions: """
+      Leqechu,Amaru
+      Leqechu,Paru Paru
+      Leqechu,Sacaca
+      Puma Maki,Amaru
+      Puma Maki,Paru Paru
+      Puma Maki,Sacaca
+      Ruk'i,Amaru
+      Ruk'i,Paru Paru
+      Ruk'i,Sacaca
+      """,
+    zones: """
+      Frost,Hatun Pampa
+      Frost,Inti Moqo
+      Frost,Qocha Pata
+      Hail,Hatun Pampa
+      Hail,Qocha Pata
+      Wind,Rumi Kancha
+      Blight,Mayu Pata
+      """,
+  }
+
+  expect_report(
+    season,
+    "--resize 4",
+    """
+      Varieties that one zone's loss would wipe out
+        Zone lost              Old plan  New plan
+        Frost                         1         0
+        Hail                          1         0
+        Wind                          1         1
+        Blight                        1         1
+        (exposed to any zone)         3         2
+
+      Varieties still exposed
+        Ruk'i    Wind    only one copy was asked for
+        Leqechu  Blight  only one copy was asked for
+
+      Planting list for Amaru
+        Hatun Pampa: 21 of 21 tubers
+          Puma Maki  21
+        Qocha Pata: 0 of 20 tubers
+
+      Planting list for Sacaca
+        Inti Moqo: 0 of 8 tubers
+
+      Planting list for Paru Paru
+        Rumi Kancha: 12 of 12 tubers
+          Ruk'i  12
+        Mayu Pata: 12 of 12 tubers
+          Puma Maki  4  (old plan: 20 in Qocha Pata)
+          Leqechu    8  (old plan: 10 in Mayu Pata)
+
+      Seed stock
+        Variety    Copies  Planted  Reserved  Stock
+        Puma Maki  2 of 2       25        16     41
+        Ruk'i      1 of 1       12         0     12
+        Leqechu    1 of 1        8         2     10
+
+      Tubers planted: 63 in the old plan, 45 in the new
+      """,
+  )
+}

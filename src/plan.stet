@@ -248,3 +248,14 @@ pub fn Plan.resize_copy(edit self, id: CopyId, extra: Int) {
   @allotments[id.variety].reserved -= extra
   @loads[plot] += extra
 }
+
+// Plants some of the variety's spare seed as a copy, which comes after its others.
+pub fn Plan.add_copy(edit self, variety: VarietyId, planting: Planting) {
+  require @may_grow(variety, planting.plot)
+  require @allotments[variety].plantings.all(other => other.plot != planting.plot)
+  require planting.tubers <= @spare_seed(variety), planting.tubers <= @empty_places(planting.plot)
+
+  @allotments[variety].plantings.push(planting)
+  @allotments[variety].reserved -= planting.tubers
+  @loads[planting.plot] += planting.tubers
+}

@@ -100,7 +100,7 @@ fn planting_lists(nearest: Plan, plan: Plan) -> List<Text> {
   for id, allotment in plan.allotments {
     for index, planting in allotment.plantings {
       var row: Row = [survey.varieties[id].name, "{planting.tubers}"]
-      before = nearest.allotments[id].plantings[index]
+      before = nearest.allotments[id].plantings.get(index)
       if change_note(before, planting, survey.plots) is some(note) { row.push(note) }
       rows_by_plot[planting.plot].push(row)
     }
@@ -115,7 +115,8 @@ fn planting_lists(nearest: Plan, plan: Plan) -> List<Text> {
   lists.map((community, list) => "Planting list for {community}\n{indented(list)}")
 }
 
-fn change_note(before: Planting, after: Planting, plots: [Plot]) -> Text? {
+fn change_note(old_copy: Planting?, after: Planting, plots: [Plot]) -> Text? {
+  before = old_copy else return "(new copy)"
   old_plot = plots[before.plot].name
   if after.tubers != before.tubers { return "(old plan: {before.tubers} in {old_plot})" }
   if after.plot != before.plot { return "(old plan: {old_plot})" }

@@ -119,7 +119,7 @@ fn by_size(plan: Plan) -> List<VarietyId> {
 }
 
 // The search isn't proved, so what it proposes is checked, here and in `exchange`.
-fn exchange_safely(edit plan: Plan, moves: [Move]) {
+pub fn exchange_safely(edit plan: Plan, moves: [Move]) {
   require every move in moves {
     exposure.adds_no_threat(move, plan.allotments[move.variety].plantings, plan.survey.plots)
   }

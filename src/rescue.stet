@@ -1,0 +1,103 @@
+// Chooses how a variety gets out of a zone, when copies may be added or cut.
+import ./cutting
+import ./exposure
+import ./plan { CopyId, Move, Plan, Planting }
+import ./survey { PlotId, Positive, VarietyId }
+
+// A copy that moves is first cut to the move's tubers.
+pub type Rescue = add(Planting) | move(Move)
+
+pub fn Rescue.arrival(self) -> Planting {
+  match self {
+    :add(planting) => planting
+    :move(move) => Planting { plot: move.to, tubers: move.tubers }
+  }
+}
+
+// What a plan has in each plot. Cutting doesn't change it, but pass each rescue to `record` once
+// it's made.
+pub type Land {
+  pub readonly min_copy: Positive,
+  pub readonly residents: List<List<CopyId>>,  // in the order of the sheet of varieties
+  rooms: List<Int>,                            // counting what cutting could free
+}
+
+pub fn Land.new(plan: Plan, min_copy: Positive) -> Land {
+  var residents = List.filled(plan.survey.plots.size, List<CopyId>())
+  for variety, allotment in plan.allotments {
+    for index, planting in allotment.plantings {
+      residents[planting.plot].push(CopyId { variety, index })
+    }
+  }
+
+  Land { min_copy, residents, rooms: cutting.rooms(plan, min_copy) }
+}
+
+pub fn Land.record(edit self, plan: Plan, variety: VarietyId, rescue: Rescue) {
+  Planting { plot, tubers } = rescue.arrival()
+  if rescue is :move(move) {
+    @residents[move.from].retain(id => id.variety != variety)
+    @rooms[move.from] += tubers
+  }
+
+  index = plan.allotments[variety].plantings.find_where(planting => planting.plot == plot)
+    else panic("the rescue was made")
+  at = @residents[plot].partition_point(id => id.variety < variety)
+  @residents[plot].insert(at, CopyId { variety, index })
+  @rooms[plot] -= tubers
+}
+
+pub fn Land.best_rescue(self, plan: Plan, variety: VarietyId) -> Rescue? {
+  (plots, plantings) = (plan.survey.plots, plan.allotments[variety].plantings)
+  threats = exposure.threats(plantings, plots)
+  can_add = plantings.size < plan.survey.varieties[variety].copies
+    and cutting.can_raise_a_copy(plan, variety, @min_copy)
+  can_move = plantings.size >= 2
+  if threats.is_empty() or not (can_add or can_move) { return none }
+
+  var possible = List<(Rank, Rescue)>()
+  for to, plot in plots {
+    // The variety has no copy in a plot that's outside a zone that threatens it.
+    zones_left = threats.count(zone => plot.zones.has(zone))
+    if zones_left == threats.size or not plan.may_grow(variety, to) { continue }
+
+    if can_add and @min_copy <= @rooms[to] {
+      rescue: Rescue = :add(Planting { plot: to, tubers: @min_copy })
+      possible.push((rank(plan, rescue, zones_left), rescue))
+    }
+
+    if not can_move { continue }
+    for index, planting in plantings {
+      tubers = cutting.kept(planting, @min_copy)
+      move = Move { variety, index, tubers, from: planting.plot, to }
+      if tubers <= @rooms[to] and exposure.adds_no_threat(move, plantings, plots) {
+        possible.push((rank(plan, :move(move), zones_left), :move(move)))
+      }
+    }
+  }
+
+  possible.min_by(((rank, _)) => rank)?.1
+}
+
+// The lowest is preferred, and the fields are compared in order.
+data Rank {
+  zones_left: Int,
+  is_move: Bool,
+  cut_from_others: Int,
+  to: PlotId,
+  leaving: (Size, PlotId) = (0, 0),  // the moving copy's size before it's cut, and its plot
+}
+
+Rank is Ordered
+
+fn rank(plan: Plan, rescue: Rescue, zones_left: Int) -> Rank {
+  Planting { plot: to, tubers } = rescue.arrival()
+  cut_from_others = max(tubers - plan.empty_places(to), 0)
+  match rescue {
+    :add(_) => Rank { zones_left, is_move: false, cut_from_others, to }
+    :move(move) => {
+      size = plan.allotments[move.variety].plantings[move.index].tubers
+      Rank { zones_left, is_move: true, cut_from_others, to, leaving: (size, move.from) }
+    }
+  }
+}
