@@ -327,3 +327,284 @@ test "a rescue that leaves two zones comes before one that cuts nothing" with sc
       """,
   )
 }
+
+test "new copies are cut from a variety's own, and one variety has too little seed" with scenarios {
+  season = Sheets {
+    varieties: """
+      Puma Maki,22,2,2,3600,4300,-13.4,-71.8
+      Yana Suytu,18,0,2,3600,4300,-13.4,-71.8
+      Leqechu,5,0,2,3600,4300,-13.4,-71.8
+      Ruk'i,16,0,2,3600,4300,-13.4,-71.8
+      Puka Huayro,18,0,2,3600,4300,-13.4,-71.8
+      Alqa Warmi,12,0,2,3600,4300,-13.4,-71.8
+      """,
+    plots: """
+      Hatun Pampa,Amaru,3900,22,-13.41,-71.8
+      Mayu Pata,Sacaca,3900,23,-13.42,-71.8
+      """,
+    permissions: """
+      Alqa Warmi,Amaru
+      Leqechu,Amaru
+      Leqechu,Sacaca
+      Puka Huayro,Amaru
+      Puka Huayro,Sacaca
+      Puma Maki,Amaru
+      Puma Maki,Sacaca
+      Ruk'i,Amaru
+      Ruk'i,Sacaca
+      Yana Suytu,Amaru
+      Yana Suytu,Sacaca
+      """,
+    zones: """
+      Frost,Hatun Pampa
+      Blight,Mayu Pata
+      """,
+  }
+
+  expect_report(
+    season,
+    "--resize 3",
+    """
+      Varieties that one zone's loss would wipe out
+        Zone lost              Old plan  New plan
+        Frost                         2         1
+        Blight                        2         1
+        (exposed to any zone)         4         2
+
+      Varieties still exposed
+        Leqechu      Blight         there's too little seed for a second copy
+        Ruk'i        (not planted)  no room was found for it
+        Puka Huayro  (not planted)  no room was found for it
+        Alqa Warmi   Frost          needs permission for Sacaca
+
+      Planting list for Amaru
+        Hatun Pampa: 22 of 22 tubers
+          Puma Maki    9  (old plan: 10 in Hatun Pampa)
+          Yana Suytu   3  (new copy)
+          Alqa Warmi  10  (old plan: 12 in Hatun Pampa)
+
+      Planting list for Sacaca
+        Mayu Pata: 23 of 23 tubers
+          Puma Maki    3  (new copy)
+          Yana Suytu  15  (old plan: 18 in Mayu Pata)
+          Leqechu      5
+
+      Seed stock
+        Variety      Copies  Planted  Reserved  Stock
+        Puma Maki    2 of 2       12        10     22
+        Yana Suytu   2 of 2       18         0     18
+        Leqechu      1 of 2        5         0      5
+        Ruk'i        0 of 2        0        16     16
+        Puka Huayro  0 of 2        0        18     18
+        Alqa Warmi   1 of 2       10         2     12
+
+      Tubers planted: 45 in the old plan, 45 in the new
+      """,
+  )
+}
+
+test "a planted variety with no room for a rescue is told so" with scenarios {
+  season = Sheets {
+    varieties: """
+      Puma Maki,20,0,2,3600,4300,-13.4,-71.8
+      Leqechu,4,0,2,3600,4300,-13.4,-71.8
+      Puka Huayro,7,0,1,3600,3700,-13.4,-71.8
+      Ruk'i,6,0,2,4400,4600,-13.4,-71.8
+      """,
+    plots: """
+      Hatun Pampa,Amaru,3900,12,-13.41,-71.8
+      Qocha Pata,Amaru,3900,12,-13.42,-71.8
+      Mayu Pata,Sacaca,3650,7,-13.43,-71.8
+      """,
+    permissions: """
+      Leqechu,Amaru
+      Leqechu,Sacaca
+      Puka Huayro,Amaru
+      Puka Huayro,Sacaca
+      Puma Maki,Amaru
+      Puma Maki,Sacaca
+      Ruk'i,Amaru
+      Ruk'i,Sacaca
+      """,
+    zones: """
+      Frost,Hatun Pampa
+      Frost,Qocha Pata
+      Blight,Mayu Pata
+      """,
+  }
+
+  expect_report(
+    season,
+    "--resize 5",
+    """
+      Varieties that one zone's loss would wipe out
+        Zone lost              Old plan  New plan
+        Frost                         2         1
+        Blight                        1         1
+        (exposed to any zone)         3         2
+
+      Varieties still exposed
+        Puma Maki    Frost          no room was found for a safe copy
+        Puka Huayro  Blight         only one copy was asked for
+        Ruk'i        (not planted)  there's no plot at the right altitude for it
+
+      Planting list for Amaru
+        Hatun Pampa: 10 of 12 tubers
+          Puma Maki  10
+        Qocha Pata: 12 of 12 tubers
+          Puma Maki  10
+          Leqechu     2
+
+      Planting list for Sacaca
+        Mayu Pata: 7 of 7 tubers
+          Leqechu      2  (old plan: Hatun Pampa)
+          Puka Huayro  5  (old plan: 7 in Mayu Pata)
+
+      Seed stock
+        Variety      Copies  Planted  Reserved  Stock
+        Puma Maki    2 of 2       20         0     20
+        Leqechu      2 of 2        4         0      4
+        Puka Huayro  1 of 1        5         2      7
+        Ruk'i        0 of 2        0         6      6
+
+      Tubers planted: 31 in the old plan, 29 in the new
+      """,
+  )
+}
+
+test "the report names a plot where a cut copy would fit, but trade zones" with scenarios {
+  season = Sheets {
+    varieties: """
+      Puma Maki,20,0,2,3800,4300,-13.4,-71.8
+      Puka Huayro,100,0,2,3600,3700,-13.4,-71.8
+      """,
+    plots: """
+      Hatun Pampa,Amaru,3900,10,-13.41,-71.8
+      Qocha Pata,Amaru,3900,10,-13.42,-71.8
+      Inti Moqo,Sacaca,3900,6,-13.43,-71.8
+      Mayu Pata,Sacaca,3650,1000,-13.44,-71.8
+      Wayq'o,Paru Paru,3650,5,-13.45,-71.8
+      """,
+    permissions: """
+      Puka Huayro,Amaru
+      Puka Huayro,Paru Paru
+      Puka Huayro,Sacaca
+      Puma Maki,Amaru
+      Puma Maki,Paru Paru
+      Puma Maki,Sacaca
+      """,
+    zones: """
+      Frost,Hatun Pampa
+      Frost,Qocha Pata
+      Hail,Hatun Pampa
+      Hail,Inti Moqo
+      Wind,Inti Moqo
+      Wind,Qocha Pata
+      Blight,Mayu Pata
+      Flood,Wayq'o
+      """,
+  }
+
+  expect_report(
+    season,
+    "--resize 4",
+    """
+      Varieties that one zone's loss would wipe out
+        Zone lost              Old plan  New plan
+        Frost                         1         1
+        Hail                          0         0
+        Wind                          0         0
+        Blight                        0         0
+        Flood                         0         0
+        (exposed to any zone)         1         1
+
+      Varieties still exposed
+        Puma Maki  Frost  moving a copy to Inti Moqo would expose it to another zone
+
+      Planting list for Amaru
+        Hatun Pampa: 10 of 10 tubers
+          Puma Maki  10
+        Qocha Pata: 10 of 10 tubers
+          Puma Maki  10
+
+      Planting list for Sacaca
+        Inti Moqo: 0 of 6 tubers
+        Mayu Pata: 95 of 1000 tubers
+          Puka Huayro  95  (old plan: 50 in Mayu Pata)
+
+      Planting list for Paru Paru
+        Wayq'o: 5 of 5 tubers
+          Puka Huayro  5
+
+      Seed stock
+        Variety      Copies  Planted  Reserved  Stock
+        Puma Maki    2 of 2       20         0     20
+        Puka Huayro  2 of 2      100         0    100
+
+      Tubers planted: 75 in the old plan, 120 in the new
+      """,
+  )
+}
+
+test "huge stocks are cut and topped up at once" with scenarios {
+  season = Sheets {
+    varieties: """
+      Puma Maki,2000000000000,0,2,3600,4300,-13.4,-71.8
+      Leqechu,1200000000000,0,1,3600,3700,-13.4,-71.8
+      Puka Huayro,1000000000000,0,1,3600,3700,-13.4,-71.8
+      """,
+    plots: """
+      Hatun Pampa,Amaru,3900,1500000000000,-13.41,-71.8
+      Qocha Pata,Amaru,3900,1500000000000,-13.42,-71.8
+      Mayu Pata,Sacaca,3650,2200000000000,-13.43,-71.8
+      """,
+    permissions: """
+      Leqechu,Amaru
+      Leqechu,Sacaca
+      Puka Huayro,Amaru
+      Puka Huayro,Sacaca
+      Puma Maki,Amaru
+      Puma Maki,Sacaca
+      """,
+    zones: """
+      Frost,Hatun Pampa
+      Frost,Qocha Pata
+      Blight,Mayu Pata
+      """,
+  }
+
+  expect_report(
+    season,
+    "--resize 400000000000",
+    """
+      Varieties that one zone's loss would wipe out
+        Zone lost              Old plan  New plan
+        Frost                         1         0
+        Blight                        2         2
+        (exposed to any zone)         3         2
+
+      Varieties still exposed
+        Leqechu      Blight  only one copy was asked for
+        Puka Huayro  Blight  only one copy was asked for
+
+      Planting list for Amaru
+        Hatun Pampa: 0 of 1500000000000 tubers
+        Qocha Pata: 1500000000000 of 1500000000000 tubers
+          Puma Maki  1500000000000  (old plan: 1000000000000 in Qocha Pata)
+
+      Planting list for Sacaca
+        Mayu Pata: 2200000000000 of 2200000000000 tubers
+          Puma Maki    400000000000  (old plan: 1000000000000 in Hatun Pampa)
+          Leqechu      900000000000  (old plan: 1200000000000 in Mayu Pata)
+          Puka Huayro  900000000000  (old plan: 1000000000000 in Mayu Pata)
+
+      Seed stock
+        Variety      Copies        Planted      Reserved          Stock
+        Puma Maki    2 of 2  1900000000000  100000000000  2000000000000
+        Leqechu      1 of 1   900000000000  300000000000  1200000000000
+        Puka Huayro  1 of 1   900000000000  100000000000  1000000000000
+
+      Tubers planted: 4200000000000 in the old plan, 3700000000000 in the new
+      """,
+  )
+}

@@ -1,11 +1,14 @@
 // Says why a variety is still exposed, so that the growers know what to change.
-import ./plan { Allotment, Plan }
+import ./cutting
+import ./plan { Plan }
+import ./rescue { Land }
 import ./survey { PlotId, VarietyId, ZoneId }
 
 pub type Obstacle =
   | no_seed
   | one_tuber
   | one_copy_asked
+  | too_little_seed
   | no_suitable_plot
   | needs_permission(communities: List<Text>)
   | no_room
@@ -20,6 +23,7 @@ spec fn is_so(obstacle: Obstacle, plan: Plan, id: VarietyId, zone: ZoneId?) -> B
     :no_seed => variety.stock == variety.reserve
     :one_tuber => variety.stock == variety.reserve + 1
     :one_copy_asked => variety.copies == 1
+    :too_little_seed => plan.allotments[id].plantings.size == 1
     :no_suitable_plot => every at in 0..plots.size { not would_help(plan, id, at, zone) }
 
     // None of these communities is permitted yet, each has a plot that would help, and no other
@@ -82,11 +86,11 @@ pub fn why_unplanted(plan: Plan, id: VarietyId) -> Obstacle {
 
   variety = plan.survey.varieties[id]
   if variety.stock == variety.reserve { return :no_seed }
-  why_not_in(plan, id, none)
+  why_not_in(plan, id, none, none)
 }
 
-// Says why the variety has no copy outside this zone.
-pub fn why_confined(plan: Plan, id: VarietyId, zone: ZoneId) -> Obstacle {
+// Says why the variety has no copy outside this zone. If the plan was resized, pass its Land.
+pub fn why_confined(plan: Plan, id: VarietyId, zone: ZoneId, land: Land? = none) -> Obstacle {
   claim is_so(result, plan, id, zone)
 
   // Nor when the variety would have only one copy, whatever land there was.
@@ -96,15 +100,18 @@ pub fn why_confined(plan: Plan, id: VarietyId, zone: ZoneId) -> Obstacle {
   variety = plan.survey.varieties[id]
   if variety.stock - variety.reserve == 1 { return :one_tuber }
   if variety.copies == 1 { return :one_copy_asked }
-  why_not_in(plan, id, zone)
+  if land is some(resized) and plan.allotments[id].plantings.size == 1 {
+    if not cutting.can_raise_a_copy(plan, id, resized.min_copy) { return :too_little_seed }
+  }
+
+  why_not_in(plan, id, zone, land)
 }
 
-fn why_not_in(plan: Plan, id: VarietyId, zone: ZoneId?) -> Obstacle {
+fn why_not_in(plan: Plan, id: VarietyId, zone: ZoneId?, land: Land?) -> Obstacle {
   claim is_so(result, plan, id, zone)
   claim result is not :no_seed | :one_tuber | :one_copy_asked
 
-  Allotment { plantings, reserved } = plan.allotments[id]
-  has_spare_seed = reserved > plan.survey.varieties[id].reserve
+  offers_spare_seed = land is none and plan.spare_seed(id) > 0
   var to_ask = Set<Text>(), is_any_permitted = false, roomy: PlotId? = none
   for plot_id, plot in plan.survey.plots {
     invariant is_any_permitted == any at in 0..plot_id { is_open(plan, id, at, zone) }
@@ -133,13 +140,21 @@ fn why_not_in(plan: Plan, id: VarietyId, zone: ZoneId?) -> Obstacle {
       continue
     }
 
-    room = plot.capacity - plan.loads[plot_id]
-    if has_spare_seed and room > 0 { return :spare_seed(plot.name) }
-    if roomy is none and plantings.any(planting => planting.tubers <= room) { roomy = plot_id }
+    if offers_spare_seed and plan.empty_places(plot_id) > 0 { return :spare_seed(plot.name) }
+    if roomy is none and has_room_for_a_copy(plan, id, plot_id, land) { roomy = plot_id }
     is_any_permitted = true
   }
 
   if roomy is some(plot_id) { return :other_zone(plan.survey.plots[plot_id].name) }
   if is_any_permitted { return :no_room }
   if to_ask.is_empty() { :no_suitable_plot } else { :needs_permission(to_ask.keys()) }
+}
+
+fn has_room_for_a_copy(plan: Plan, id: VarietyId, at: PlotId, land: Land?) -> Bool {
+  plantings = plan.allotments[id].plantings
+  resized = land else return plantings.any(planting => planting.tubers <= plan.empty_places(at))
+
+  // A rescue never moves a lone copy, so however small that is, the room is for a new one.
+  if plantings.size == 1 { return resized.min_copy <= resized.rooms[at] }
+  plantings.any(planting => cutting.kept(planting, resized.min_copy) <= resized.rooms[at])
 }

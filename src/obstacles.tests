@@ -1,4 +1,5 @@
 import ./fixtures { allotment_of, blight, frost, hail, plan_of, plot_of }
+import ./plan { Allotment }
 import ./survey { Plot }
 
 fn obstacle_with(other: Plot, tubers: Size = 8) -> Obstacle {
@@ -31,4 +32,32 @@ test "room isn't blamed when a move would only trade one zone for another" {
     == :other_zone("Pampa")
   expect obstacle_with(plot_of(8, [blight])) == :other_zone("Pampa")
   expect obstacle_with(plot_of(7, [blight])) == :no_room
+}
+
+// The first variety is the one that frost threatens, and a copy needs 4 tubers.
+fn obstacle_when_resized(plots: [Plot], allotments: [Allotment]) -> Obstacle {
+  plan = plan_of(plots, allotments)
+  why_confined(plan, 0, frost, Land.new(plan, 4))
+}
+
+test "a lone copy that can't raise a second has too little seed, whatever land there is" {
+  plots = [plot_of(7, [frost]), plot_of(each(0, 3, 9), [blight])]
+  expect obstacle_when_resized(plots, [allotment_of([(0, 1)])]) == :one_tuber
+  expect obstacle_when_resized(plots, [allotment_of([(0, 7)])]) == :too_little_seed
+  expect obstacle_when_resized(plots, [allotment_of([(0, 2)], 3)]) == :too_little_seed
+}
+
+test "a small lone copy with spare seed needs room for a whole new copy" {
+  plots = [plot_of(2, [frost]), plot_of(3, [blight])]
+  expect obstacle_when_resized(plots, [allotment_of([(0, 2)], 4)]) == :no_room
+}
+
+test "room for a rescue counts what cutting could free, and the first such plot is named" {
+  safe = ["Tight", "Mayu", "Moqo"].map(name => Plot { ..plot_of(8, [hail, blight]), name })
+  plots = [plot_of(9, [frost, hail]), plot_of(9, [frost, blight])] + safe
+  others = [allotment_of([(2, 7), (3, 8)]), allotment_of([(2, 1)])]
+  expect obstacle_when_resized(plots, [allotment_of([(0, 9), (1, 9)], 5)] + others)
+    == :other_zone("Mayu")
+  expect obstacle_when_resized(plots, [allotment_of([(0, 9), (1, 3)], 5)] + others)
+    == :other_zone("Tight")
 }

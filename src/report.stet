@@ -3,6 +3,7 @@ import unicode { Align }
 import ./exposure
 import ./obstacles { Obstacle }
 import ./plan { Plan, Planting }
+import ./rescue { Land }
 import ./spelling
 import ./spread
 import ./survey { Plot, Positive }
@@ -14,7 +15,7 @@ pub fn render(nearest: Plan, plan: Plan, min_copy: Positive? = none) -> Text {
   // The plan whose lists are printed is never the worse of the two.
   proved require spread.harms_no_variety(nearest, plan)
 
-  var sections: List<Text> = [zone_losses(nearest, plan), still_exposed(plan)]
+  var sections: List<Text> = [zone_losses(nearest, plan), still_exposed(plan, min_copy)]
   sections.append(planting_lists(nearest, plan))
   sections.push(stock(plan))
   if min_copy is not none { sections.push(totals(nearest, plan)) }
@@ -55,7 +56,8 @@ fn look_alike_warnings(zones: [Text]) -> Text {
   warnings
 }
 
-fn still_exposed(plan: Plan) -> Text {
+fn still_exposed(plan: Plan, min_copy: Positive?) -> Text {
+  land = min_copy.map(tubers => Land.new(plan, tubers))
   var rows = List<Row>()
   for id, variety in plan.survey.varieties {
     plantings = plan.allotments[id].plantings
@@ -68,7 +70,7 @@ fn still_exposed(plan: Plan) -> Text {
     }
 
     for zone in exposure.threats(plantings, plan.survey.plots) {
-      why = explain(obstacles.why_confined(plan, id, zone), "for a safe copy")
+      why = explain(obstacles.why_confined(plan, id, zone, land), "for a safe copy")
       rows.push([variety.name, plan.survey.zones[zone], why])
     }
   }
@@ -85,6 +87,7 @@ fn explain(obstacle: Obstacle, purpose: Str) -> Text {
     :no_seed => "there's no seed beyond the reserve"
     :one_tuber => "there's only one tuber to plant"
     :one_copy_asked => "only one copy was asked for"
+    :too_little_seed => "there's too little seed for a second copy"
     :no_suitable_plot => "there's no plot at the right altitude {purpose}"
     :needs_permission(communities) => "needs permission for {communities.join(" or ")}"
     :no_room => "no room was found {purpose}"

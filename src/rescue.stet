@@ -19,7 +19,7 @@ pub fn Rescue.arrival(self) -> Planting {
 pub type Land {
   pub readonly min_copy: Positive,
   pub readonly residents: List<List<CopyId>>,  // in the order of the sheet of varieties
-  rooms: List<Int>,                            // counting what cutting could free
+  pub readonly rooms: List<Int>,               // counting what cutting could free
 }
 
 pub fn Land.new(plan: Plan, min_copy: Positive) -> Land {
