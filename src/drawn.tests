@@ -70,3 +70,24 @@ fn Seed.suitable(self) -> Set<PlotId> {
   for planting in @plantings() { suitable.add(planting.plot) }
   suitable
 }
+
+type Spare = Int where 0 <= it <= 6
+
+// What a variety has in store, and how many more copies it should have had.
+data Store { reserve: Slack, spare: Spare, missing_copies: Slack }
+
+pub type ShortSeason { season: Season, stores: [Store; 7] }
+
+// Returns a plan that found no room for some of its seed.
+pub fn ShortSeason.plan(self) -> Plan {
+  full = @season.plan()
+  var survey = copy full.survey, allotments = copy full.allotments
+  for id, Store { reserve, spare, missing_copies } in @stores {
+    allotments[id].reserved = reserve + spare
+    survey.varieties[id].stock += reserve + spare
+    survey.varieties[id].reserve = reserve
+    survey.varieties[id].copies = allotments[id].plantings.size + missing_copies
+  }
+
+  Plan.checked(survey, full.suitable, allotments)
+}

@@ -1,4 +1,6 @@
+import ./drawn { ShortSeason }
 import ./fixtures { allotment_of, blight, frost, hail, plan_of, plot_of }
+import ./one_by_one
 import ./plan { Allotment }
 import ./survey { Plot }
 
@@ -36,4 +38,19 @@ test "room that a move frees goes to an earlier variety in the next round" {
   plots = [plot_of(3, [frost]), plot_of(3, [blight]), plot_of(3, [blight]), plot_of(2, [hail])]
   expect resized(plots, [allotment_of([(0, 3)], 3), allotment_of([(1, 3), (2, 2)])])
     == [allotment_of([(0, 3), (2, 3)]), allotment_of([(1, 3), (3, 2)])]
+}
+
+type MinCopy = Int where 1 <= it <= 4
+
+test "resizing gives the plan that the slow model does" (season: ShortSeason, min_copy: MinCopy) {
+  var plan = season.plan()
+  expected = one_by_one.resized(plan, min_copy)
+  copies(edit plan, min_copy)
+  expect plan.allotments == expected
+}
+
+test "what's kept between rescues is never stale" (season: ShortSeason, min_copy: MinCopy) {
+  var plan = season.plan(), land = Land.new(plan, min_copy)
+  _ = take_turns(edit plan, edit land)
+  expect land == Land.new(plan, min_copy)
 }
