@@ -18,7 +18,7 @@ import seed_placement
 Variety = namedtuple("Variety", "variety stock reserve copies min_altitude max_altitude latitude longitude")
 Plot = namedtuple("Plot", "plot community altitude capacity latitude longitude")
 Season = namedtuple("Season", "varieties plots permissions zones")
-Findings = namedtuple("Findings", "exposed_before exposed_after kinds_of_reason")
+Findings = namedtuple("Findings", "exposed_before exposed_after kinds_of_reason plan")
 
 
 def invent(seed, variety_count, plot_count, community_count, room):
@@ -87,9 +87,9 @@ def write_sheets(season):
             csv.writer(file).writerows([row[column] for column in order] for row in [header, *rows])
 
 
-def run(season):
+def run(season, *options):
     write_sheets(season)
-    return subprocess.run([os.environ["PROGRAM"], "."], check=True, stdout=subprocess.PIPE).stdout.decode()
+    return subprocess.run([os.environ["PROGRAM"], *options, "."], check=True, stdout=subprocess.PIPE).stdout.decode()
 
 
 def old_plan(season):
@@ -118,7 +118,19 @@ def rows_under(title, report):
     return [cells(line) for section in sections(title, report) for line in section[1:]]
 
 
-def audit_lists(season, report):
+def old_copy(note, plot, tubers):
+    """Returns the plot and size that a copy's note says it had in the old plan, or None if it's a new copy."""
+    if note == "(new copy)":
+        return None
+    if resized := re.fullmatch(r"\(old plan: (\d+) in (.*)\)", note):
+        assert int(resized[1]) != tubers, note
+        return resized[2], int(resized[1])
+    old_plot = re.fullmatch(r"\(old plan: (.*)\)", note)[1] if note else plot
+    assert bool(note) == (old_plot != plot), note
+    return old_plot, tubers
+
+
+def audit_lists(season, report, min_copy=None):
     """Returns the old plan as the lists' notes give it, and the new, each as tubers by variety and plot."""
     old, new = ({name: {} for name in season.varieties} for _ in range(2))
     stated_loads, loads = {}, dict.fromkeys(season.plots, 0)
@@ -136,9 +148,14 @@ def audit_lists(season, report):
             assert (name, community) in season.permissions, line
             assert variety.min_altitude <= plot.altitude <= variety.max_altitude, line
             assert plot.plot not in new[name], line
-            old_plot = re.fullmatch(r"\(old plan: (.*)\)", *note)[1] if note else plot.plot
-            assert old_plot not in old[name] and bool(note) == (old_plot != plot.plot), line
-            new[name][plot.plot] = old[name][old_plot] = int(tubers)
+            new[name][plot.plot] = int(tubers)
+            if before := old_copy("".join(note), plot.plot, int(tubers)):
+                old_plot, old_tubers = before
+                assert old_plot not in old[name], line
+                assert int(tubers) >= min(old_tubers, min_copy) if min_copy else int(tubers) == old_tubers, line
+                old[name][old_plot] = old_tubers
+            else:
+                assert min_copy and int(tubers) >= min_copy, line
             loads[plot.plot] += int(tubers)
             assert loads[plot.plot] <= plot.capacity, line
     assert loads == stated_loads
@@ -165,11 +182,13 @@ def threats(season, plots):
     return {zone for zone, lost in season.zones.items() if plots <= lost}
 
 
-def audit_reason(season, name, plantings, zone, room, reason):
+def audit_reason(season, name, plantings, zone, room, reason, min_copy):
     """Checks that what the reason tells the growers is so, and returns its kind. With no zone, it's unplanted."""
     variety = season.varieties[name]
     seed = variety.stock - variety.reserve
-    has_spare_seed = seed > sum(plantings.values())
+    spare_seed = seed - sum(plantings.values())
+    offers_spare_seed = spare_seed > 0 and not min_copy
+    room_needed = {plot: min(tubers, min_copy or tubers) for plot, tubers in plantings.items()}
     purpose = "for a safe copy" if zone else "for it"
     suitable = [
         plot
@@ -190,38 +209,53 @@ def audit_reason(season, name, plantings, zone, room, reason):
     # The other reasons send the growers to look for land, which has to be what's missing.
     if (min(seed, variety.copies) < 2) if zone else seed == 0:
         return False
+    if min_copy and len(plantings) == 1:
+        [(plot, tubers)] = plantings.items()
+        if spare_seed + max(tubers - min_copy, 0) < min_copy:
+            return reason == "there's too little seed for a second copy" and "too little seed"
+        room_needed[plot] = min_copy
     if reason == f"there's no plot at the right altitude {purpose}":
         return not suitable and "altitude"
     if named := re.fullmatch("needs permission for (.*)", reason):
         communities = sorted({plot.community for plot in suitable})
         return not allowed and sorted(named[1].split(" or ")) == communities and "permission"
     if named := re.fullmatch("some of its spare seed would now fit in (.*)", reason):
-        return has_spare_seed and named[1] in allowed and room[named[1]] > 0 and "spare seed"
+        return offers_spare_seed and named[1] in allowed and room[named[1]] > 0 and "spare seed"
     if named := re.fullmatch("moving a copy to (.*) would expose it to another zone", reason):
         target, planted = named[1], plantings.keys()
-        outcomes = [planted - {plot} | {target} for plot in planted if plantings[plot] <= room[target]]
+        outcomes = [planted - {plot} | {target} for plot in planted if room_needed[plot] <= room[target]]
         is_trade = all(threats(season, plots) - threats(season, planted) for plots in outcomes)
-        return target in allowed and outcomes and is_trade and "other zone"
+        roomy = [plot for plot in season.plots if plot in allowed and room[plot] >= min(room_needed.values())]
+        return roomy[:1] == [target] and outcomes and is_trade and "other zone"
     if reason == f"no room was found {purpose}":
-        needed = 1 if has_spare_seed else min(plantings.values())
+        needed = 1 if offers_spare_seed else min(room_needed.values())
         return allowed and all(room[plot] < needed for plot in allowed) and "no room"
     return False
 
 
-def audit_exposed(season, report, plan):
+def rooms(season, plan, min_copy):
+    """Returns each plot's empty places, and with `min_copy`, also what cutting could free."""
+    room = {name: plot.capacity for name, plot in season.plots.items()}
+    for plantings in plan.values():
+        for plot, tubers in plantings.items():
+            room[plot] -= min(tubers, min_copy or tubers)
+    return room
+
+
+def audit_exposed(season, report, plan, min_copy):
     """Returns the kinds of reason that were given."""
     rows = rows_under("Varieties still exposed", report)
     expected = [[name, zone] for zone, names in wiped_out(season, plan).items() for name in names]
     expected += [[name, "(not planted)"] for name in plan if not plan[name]]
     assert sorted(row[:2] for row in rows) == sorted(expected)
 
-    room = {name: plot.capacity for name, plot in season.plots.items()}
-    for plantings in plan.values():
-        for plot, tubers in plantings.items():
-            room[plot] -= tubers
+    empty, room = rooms(season, plan, None), rooms(season, plan, min_copy)
     kinds = set()
     for name, zone, reason in rows:
-        kind = audit_reason(season, name, plan[name], zone if plan[name] else None, room, reason)
+        if plan[name]:
+            kind = audit_reason(season, name, plan[name], zone, room, reason, min_copy)
+        else:
+            kind = audit_reason(season, name, {}, None, empty, reason, None)
         assert kind, (name, zone, reason)
         kinds.add(kind)
     return kinds
@@ -236,9 +270,9 @@ def audit_unzoned(season, report):
     return rows
 
 
-def audit(season):
-    report = run(season)
-    old, new = audit_lists(season, report)
+def audit(season, min_copy=None):
+    report = run(season, "--resize", str(min_copy)) if min_copy else run(season)
+    old, new = audit_lists(season, report, min_copy)
     assert old == old_plan(season)
     audit_stock(season, report, new)
 
@@ -248,7 +282,10 @@ def audit(season):
     assert zone_rows == [[zone, str(len(before[zone])), str(len(after[zone]))] for zone in season.zones]
     exposed = [set().union(*losses.values()) for losses in (before, after)]
     assert total_row == ["(exposed to any zone)", *(str(len(names)) for names in exposed)]
-    return Findings(*exposed, audit_exposed(season, report, new))
+    if min_copy:
+        totals = [sum(sum(plantings.values()) for plantings in plan.values()) for plan in (old, new)]
+        assert report.endswith("\n\nTubers planted: {} in the old plan, {} in the new\n".format(*totals))
+    return Findings(*exposed, audit_exposed(season, report, new, min_copy), new)
 
 
 def audit_lost_output():
@@ -271,7 +308,7 @@ def main():
     assert len(kinds) == 8, f"these seasons should give every kind of reason, and gave {kinds}"
 
     # Peru has about 4,000 native varieties. Those with one copy, or one community, can't be saved.
-    before, after, _ = audit(invent(0, variety_count=4000, plot_count=600, community_count=30, room=1))
+    before, after, *_ = audit(invent(0, variety_count=4000, plot_count=600, community_count=30, room=1))
     print(f"exposed varieties fell from {len(before)} to {len(after)}")
     assert len(after) < len(before) / 2
 

@@ -25,7 +25,7 @@ def full_size(most_tubers=40, room=1, has_drought=False):
     return season
 
 
-def cpu_seconds(season, limit=600):
+def cpu_seconds(season, limit=600, options=()):
     """Returns how long the program took, and fails if it doesn't finish within the limit."""
 
     def set_limit():
@@ -33,7 +33,8 @@ def cpu_seconds(season, limit=600):
 
     write_sheets(season)
     before = resource.getrusage(resource.RUSAGE_CHILDREN).ru_utime
-    code = subprocess.run([os.environ["PROGRAM"], "."], stdout=subprocess.DEVNULL, preexec_fn=set_limit).returncode
+    command = [os.environ["PROGRAM"], ".", *options]
+    code = subprocess.run(command, stdout=subprocess.DEVNULL, preexec_fn=set_limit).returncode
     seconds = resource.getrusage(resource.RUSAGE_CHILDREN).ru_utime - before
     assert code == 0, f"it ended with {code} after {seconds:.0f} s, and had {limit} s"
     return seconds
@@ -44,9 +45,15 @@ def time_limit():
 
 
 def main():
+    limit = time_limit()
+
     # The plots are full, and plantings of many sizes are waiting to leave one large zone.
-    seconds = cpu_seconds(full_size(most_tubers=400, room=0.9, has_drought=True), time_limit())
+    seconds = cpu_seconds(full_size(most_tubers=400, room=0.9, has_drought=True), limit)
     print(f"it took {seconds:.0f} s")
+
+    # There's room for half the seed, so thousands of rescues each have to cut other copies.
+    seconds = cpu_seconds(full_size(room=0.5, has_drought=True), limit, ("--resize", "3"))
+    print(f"with resizing, it took {seconds:.0f} s")
 
 
 if __name__ == "__main__":

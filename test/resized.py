@@ -1,0 +1,50 @@
+#!/usr/bin/env python3
+"""Audits what $PROGRAM prints with --resize, and compares it with the plan that isn't resized."""
+import sys
+
+sys.dont_write_bytecode = True
+
+from seasons import audit, invent, invent_odd, rooms, wiped_out
+
+
+def audit_both(season, min_copy):
+    """Returns the findings without resizing, and with it."""
+    whole, resized = audit(season), audit(season, min_copy)
+    before, after = wiped_out(season, whole.plan), wiped_out(season, resized.plan)
+    assert all(after[zone] <= before[zone] for zone in season.zones)
+
+    # No spare seed is left beside an empty place in its own plots.
+    empty = rooms(season, resized.plan, None)
+    for name, plantings in resized.plan.items():
+        variety = season.varieties[name]
+        assert sum(plantings.values()) == variety.stock - variety.reserve or not any(map(empty.get, plantings)), name
+    return whole, resized
+
+
+def scaled(season, factor):
+    for name, variety in season.varieties.items():
+        season.varieties[name] = variety._replace(stock=variety.stock * factor, reserve=variety.reserve * factor)
+    for name, plot in season.plots.items():
+        season.plots[name] = plot._replace(capacity=plot.capacity * factor)
+    return season
+
+
+def main():
+    kinds = set()
+    for seed in range(100):
+        print("season", seed, flush=True)
+        season = invent(seed, variety_count=30, plot_count=12, community_count=4, room=(0.3, 0.6, 1)[seed % 3])
+        for each in (season, invent_odd(seed)):
+            kinds |= audit_both(each, min_copy=1 + seed % 5)[1].kinds_of_reason
+    assert len(kinds) == 9, f"these seasons should give every kind of reason, and gave {kinds}"
+
+    # There's room for half the seed. The second season would never end if tubers were handled one at a time.
+    for factor in (1, 10**14):
+        season = scaled(invent(0, variety_count=1300, plot_count=200, community_count=10, room=0.5), factor)
+        whole, resized = audit_both(season, min_copy=3 * factor)
+        print(f"resizing took the exposed varieties from {len(whole.exposed_after)} to {len(resized.exposed_after)}")
+        assert len(resized.exposed_after) < len(whole.exposed_after) - 300
+
+
+if __name__ == "__main__":
+    main()
