@@ -1,4 +1,6 @@
 // Tests a plan against the loss of each hazard zone.
+part proofs/exposure
+
 import ./plan { Allotment, Move, Plan, Planting, is_moved }
 import ./survey { Plot, PlotId, ZoneId }
 
@@ -22,6 +24,25 @@ pub spec fn is_exposed(plantings: [Planting], plots: [Plot]) -> Bool {
 
 pub spec fn exposed_count(plan: Plan) -> Int {
   plan.allotments.count(allotment => is_exposed(allotment.plantings, plan.survey.plots))
+}
+
+// The variety survives every zone that it did.
+pub spec fn is_no_worse(before: Allotment, after: Allotment, plots: [Plot]) -> Bool {
+  every zone: ZoneId {
+    if wipes_out(zone, after.plantings, plots) { wipes_out(zone, before.plantings, plots) }
+  }
+}
+
+pub spec fn saves_a_variety(before: Plan, after: Plan) -> Bool {
+  any id in 0..min(before.allotments.size, after.allotments.size) {
+    is_saved(before.allotments[id], after.allotments[id], before.survey.plots)
+  }
+}
+
+pub spec fn is_saved(before: Allotment, after: Allotment, plots: [Plot]) -> Bool {
+  any zone: ZoneId {
+    wipes_out(zone, before.plantings, plots) and not wipes_out(zone, after.plantings, plots)
+  }
 }
 
 // Returns the zones whose loss would wipe out a variety with these plantings.

@@ -1,7 +1,7 @@
 // The new placement stage, which exchanges plantings until it finds no more that help.
-part proofs/spread
-
-import ./exposure { exposed_count, is_exposed, wiped_out_count, wipes_out }
+import ./exposure {
+  exposed_count, is_no_worse, is_saved, saves_a_variety, total_threats, wiped_out_count,
+}
 import ./plan { Allotment, Move, Plan }
 import ./search { Search }
 import ./survey { Plot, VarietyId, ZoneId }
@@ -13,9 +13,7 @@ spec fn is_unharmed(before: Allotment, after: Allotment, plots: [Plot]) -> Bool 
     and (every index, planting in after.plantings {
       planting.tubers == before.plantings[index].tubers
     })
-    and every zone: ZoneId {
-      if wipes_out(zone, after.plantings, plots) { wipes_out(zone, before.plantings, plots) }
-    }
+    and is_no_worse(before, after, plots)
 }
 
 pub spec fn harms_no_variety(before: Plan, after: Plan) -> Bool {
@@ -26,18 +24,6 @@ pub spec fn harms_no_variety(before: Plan, after: Plan) -> Bool {
     }
 }
 
-spec fn saves_a_variety(before: Plan, after: Plan) -> Bool {
-  any id in 0..min(before.allotments.size, after.allotments.size) {
-    is_saved(before.allotments[id], after.allotments[id], before.survey.plots)
-  }
-}
-
-spec fn is_saved(before: Allotment, after: Allotment, plots: [Plot]) -> Bool {
-  any zone: ZoneId {
-    wipes_out(zone, before.plantings, plots) and not wipes_out(zone, after.plantings, plots)
-  }
-}
-
 pub fn across_zones(nearest: Plan) -> Plan {
   claim terminates
   claim harms_no_variety(nearest, result)
@@ -46,12 +32,12 @@ pub fn across_zones(nearest: Plan) -> Plan {
   claim every zone: ZoneId {
     wiped_out_count(result, zone) <= wiped_out_count(nearest, zone)
   } by {
-    count_never_rises(nearest.allotments, result.allotments, nearest.survey.plots, zone)
+    exposure.count_never_rises(nearest.allotments, result.allotments, nearest.survey.plots, zone)
   }
 
   // Nor does the number that are exposed to any zone.
   claim exposed_count(result) <= exposed_count(nearest) by {
-    total_never_rises(nearest.allotments, result.allotments, nearest.survey.plots)
+    exposure.total_never_rises(nearest.allotments, result.allotments, nearest.survey.plots)
   }
 
   // The old plan is kept unless the new one saves some variety from some zone.
@@ -75,7 +61,7 @@ pub fn across_zones(nearest: Plan) -> Plan {
     is_improving =
       take_turns(edit plan, edit search, several) or take_turns(edit plan, edit search, lone)
     if is_improving {
-      proof threats_fall(before, plan)
+      proof exposure.threats_fall(before, plan)
     }
   }
 
@@ -98,7 +84,7 @@ fn take_turns(edit plan: Plan, edit search: Search, varieties: [VarietyId]) -> B
 
       // allow(slow-guard): an exchange has only a few moves.
       exchange_safely(edit plan, moves)
-      proof threats_fall(before, plan)
+      proof exposure.threats_fall(before, plan)
       search.record(plan, moves)
       has_moved = true
     }

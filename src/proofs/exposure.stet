@@ -1,7 +1,12 @@
-// The counting arguments behind spread's claims.
-part of spread
+// The counting arguments behind the claims of spread and resize.
+part of exposure
 
-proof fn count_never_rises(before: [Allotment], after: [Allotment], plots: [Plot], zone: ZoneId) {
+pub proof fn count_never_rises(
+  before: [Allotment],
+  after: [Allotment],
+  plots: [Plot],
+  zone: ZoneId,
+) {
   require after.size == before.size
   require every id, allotment in after {
     if wipes_out(zone, allotment.plantings, plots) { wipes_out(zone, before[id].plantings, plots) }
@@ -15,9 +20,9 @@ proof fn count_never_rises(before: [Allotment], after: [Allotment], plots: [Plot
   }
 }
 
-proof fn total_never_rises(before: [Allotment], after: [Allotment], plots: [Plot]) {
+pub proof fn total_never_rises(before: [Allotment], after: [Allotment], plots: [Plot]) {
   require after.size == before.size
-  require every id, allotment in after { is_unharmed(before[id], allotment, plots) }
+  require every id, allotment in after { is_no_worse(before[id], allotment, plots) }
   claim after.count(allotment => is_exposed(allotment.plantings, plots))
     <= before.count(allotment => is_exposed(allotment.plantings, plots))
 
@@ -28,7 +33,7 @@ proof fn total_never_rises(before: [Allotment], after: [Allotment], plots: [Plot
 
 // A number that falls with each exchange. A zone counts once for each of its plots, which does no
 // harm.
-spec fn total_threats(allotments: [Allotment], plots: [Plot]) -> Int {
+pub spec fn total_threats(allotments: [Allotment], plots: [Plot]) -> Int {
   claim result >= 0
 
   allotments.sum(allotment => threats_among(zones_of(plots), allotment, plots))
@@ -48,8 +53,13 @@ spec fn threats_among(zones: [ZoneId], allotment: Allotment, plots: [Plot]) -> I
   zones.count(zone => wipes_out(zone, allotment.plantings, plots))
 }
 
-proof fn threats_fall(before: Plan, after: Plan) {
-  require harms_no_variety(before, after), saves_a_variety(before, after)
+pub proof fn threats_fall(before: Plan, after: Plan) {
+  require after.allotments.size == before.allotments.size
+  require every id, allotment in after.allotments {
+    is_no_worse(before.allotments[id], allotment, before.survey.plots)
+  }
+
+  require saves_a_variety(before, after)
   claim total_threats(after.allotments, before.survey.plots)
     < total_threats(before.allotments, before.survey.plots)
 
@@ -58,7 +68,7 @@ proof fn threats_fall(before: Plan, after: Plan) {
 
 proof fn total_falls(before: [Allotment], after: [Allotment], plots: [Plot]) {
   require after.size == before.size
-  require every id, allotment in after { is_unharmed(before[id], allotment, plots) }
+  require every id, allotment in after { is_no_worse(before[id], allotment, plots) }
   claim total_threats(after, plots) <= total_threats(before, plots)
   claim if (any id in 0..after.size { is_saved(before[id], after[id], plots) }) {
     total_threats(after, plots) < total_threats(before, plots)
