@@ -27,9 +27,26 @@ pub fn rooms(plan: Plan, min_copy: Positive) -> List<Int> {
   left
 }
 
+// Every copy stays where it was, and none is cut below `min_copy`.
+pub spec fn only_resizes(before: Plan, after: Plan, min_copy: Positive) -> Bool {
+  identical(after.survey, before.survey)
+    and identical(after.suitable, before.suitable)
+    and every id, allotment in after.allotments {
+      is_resized(before.allotments[id].plantings, allotment.plantings, min_copy)
+    }
+}
+
+pub spec fn is_resized(before: [Planting], after: [Planting], min_copy: Positive) -> Bool {
+  after.size == before.size and every index, planting in after {
+    planting.plot == before[index].plot and planting.tubers >= min(before[index].tubers, min_copy)
+  }
+}
+
 // Turns this many tubers into spare seed, each from the largest of these copies, or from the first
 // on a tie.
 pub fn cut(edit plan: Plan, copies: [CopyId], tubers: Int, min_copy: Positive) {
+  claim only_resizes(old plan, plan, min_copy)
+
   if tubers <= 0 { return }
 
   // Upside down, the largest copy is the lowest column.
@@ -38,5 +55,17 @@ pub fn cut(edit plan: Plan, copies: [CopyId], tubers: Int, min_copy: Positive) {
     Column { height: -planting.tubers, room: surplus(planting, min_copy) }
   })
 
-  for at, share in leveling.shares(columns, tubers) { plan.resize_copy(copies[at], -share) }
+  for at, share in leveling.shares(columns, tubers) {
+    invariant only_resizes(old plan, plan, min_copy)
+
+    resize_safely(edit plan, copies[at], -share, min_copy)
+  }
+}
+
+// The shares that leveling works out aren't proved, so they're checked, here and in `resize_copy`.
+pub fn resize_safely(edit plan: Plan, id: CopyId, extra: Int, min_copy: Positive) {
+  require -extra <= surplus(plan.planting(id), min_copy)
+  claim only_resizes(old plan, plan, min_copy)
+
+  plan.resize_copy(id, extra)
 }

@@ -239,9 +239,24 @@ pub fn Plan.copies_of(self, variety: VarietyId) -> List<CopyId> {
     .sorted_by(id => @planting(id).plot)
 }
 
+pub spec fn only_changes(variety: VarietyId, before: Plan, after: Plan) -> Bool {
+  identical(after.survey, before.survey)
+    and identical(after.suitable, before.suitable)
+    and every id, allotment in after.allotments {
+      id == variety or allotment == before.allotments[id]
+    }
+}
+
 // Plants some spare seed in a copy, or if `extra` is negative, cuts the copy to make spare seed.
 pub fn Plan.resize_copy(edit self, id: CopyId, extra: Int) {
   require extra <= @spare_seed(id.variety), extra <= @empty_places(@planting(id).plot)
+  claim only_changes(id.variety, old self, self)
+  spec before = (old @allotments)[id.variety].plantings
+  claim @allotments[id.variety].plantings.size == before.size
+  claim every index, planting in @allotments[id.variety].plantings {
+    planting.plot == before[index].plot
+      and planting.tubers == before[index].tubers + if index == id.index { extra } else { 0 }
+  }
 
   plot = @planting(id).plot
   @allotments[id.variety].plantings[id.index].tubers += extra
@@ -254,6 +269,8 @@ pub fn Plan.add_copy(edit self, variety: VarietyId, planting: Planting) {
   require @may_grow(variety, planting.plot)
   require @allotments[variety].plantings.all(other => other.plot != planting.plot)
   require planting.tubers <= @spare_seed(variety), planting.tubers <= @empty_places(planting.plot)
+  claim only_changes(variety, old self, self)
+  claim @allotments[variety].plantings == (old @allotments)[variety].plantings + [planting]
 
   @allotments[variety].plantings.push(planting)
   @allotments[variety].reserved -= planting.tubers

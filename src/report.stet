@@ -4,6 +4,7 @@ import ./exposure
 import ./obstacles { Obstacle }
 import ./plan { Plan, Planting }
 import ./rescue { Land }
+import ./resize
 import ./spelling
 import ./spread
 import ./survey { Plot, Positive }
@@ -13,7 +14,11 @@ type Row = List<Text>
 // `min_copy` is the fewest tubers worth planting as a copy, or none if the plan wasn't resized.
 pub fn render(nearest: Plan, plan: Plan, min_copy: Positive? = none) -> Text {
   // The plan whose lists are printed is never the worse of the two.
-  proved require spread.harms_no_variety(nearest, plan)
+  proved require if min_copy is some(tubers) {
+    resize.harms_no_variety(nearest, plan, tubers)
+  } else {
+    spread.harms_no_variety(nearest, plan)
+  }
 
   var sections: List<Text> = [zone_losses(nearest, plan), still_exposed(plan, min_copy)]
   sections.append(planting_lists(nearest, plan))

@@ -1,26 +1,107 @@
-// The stages that follow the exchanges when copies may change in size.
-import ./cutting
+// The stages that follow the exchanges when copies may change in size: rescues, and then topping
+// up. `min_copy` is the fewest tubers worth planting as a copy.
+import ./cutting { only_resizes }
+import ./exposure {
+  exposed_count, is_no_worse, is_saved, saves_a_variety, total_threats, wiped_out_count,
+}
 import ./leveling { Column }
-import ./plan { CopyId, Move, Plan, Planting }
+import ./plan { CopyId, Plan, Planting }
 import ./rescue { Land, Rescue }
 import ./spread
-import ./survey { PlotId, Positive, VarietyId }
+import ./survey { PlotId, Positive, VarietyId, ZoneId }
 
-// `min_copy` is the fewest tubers worth planting as a copy.
+// The variety loses no copy, and gains none beyond those asked for. No copy is cut below
+// `min_copy`, and no new one is smaller.
+spec fn keeps_its_copies(
+  before: [Planting],
+  after: [Planting],
+  asked: Int,
+  min_copy: Positive,
+) -> Bool {
+  before.size <= after.size <= max(before.size, asked) and every index, planting in after {
+    planting.tubers
+      >= if index < before.size { min(before[index].tubers, min_copy) } else { min_copy }
+  }
+}
+
+pub spec fn harms_no_variety(before: Plan, after: Plan, min_copy: Positive) -> Bool {
+  identical(after.survey, before.survey)
+    and identical(after.suitable, before.suitable)
+    and (every id, allotment in after.allotments {
+      keeps_its_copies(
+        before.allotments[id].plantings,
+        allotment.plantings,
+        before.survey.varieties[id].copies,
+        min_copy,
+      )
+    })
+    and every id, allotment in after.allotments {
+      is_no_worse(before.allotments[id], allotment, before.survey.plots)
+    }
+}
+
 pub fn copies(edit plan: Plan, min_copy: Positive) {
-  // A copy that moves frees room for a variety that was stuck, so it takes several rounds.
-  var land = Land.new(plan, min_copy)
-  while take_turns(edit plan, edit land) {}
+  claim terminates
+  claim harms_no_variety(old plan, plan, min_copy)
 
-  for variety in by_tubers_planted(plan) { top_up(edit plan, variety) }
+  // The number of varieties that one zone's loss would wipe out never rises.
+  claim every zone: ZoneId {
+    wiped_out_count(plan, zone) <= wiped_out_count(old plan, zone)
+  } by {
+    exposure.count_never_rises((old plan).allotments, plan.allotments, plan.survey.plots, zone)
+  }
+
+  // Nor does the number that are exposed to any zone.
+  claim exposed_count(plan) <= exposed_count(old plan) by {
+    exposure.total_never_rises((old plan).allotments, plan.allotments, plan.survey.plots)
+  }
+
+  // A copy that moves frees room for a variety that was stuck, so it takes several rounds.
+  var land = Land.new(plan, min_copy), is_improving = true
+  while is_improving {
+    invariant land.min_copy == min_copy and harms_no_variety(old plan, plan, min_copy)
+
+    // Each rescue removes a threat and adds none, so this ends.
+    decreases total_threats(plan.allotments, (old plan).survey.plots) + Int(is_improving)
+
+    spec before = plan
+    is_improving = take_turns(edit plan, edit land)
+    if is_improving {
+      proof exposure.threats_fall(before, plan)
+    }
+  }
+
+  for variety in by_tubers_planted(plan) {
+    invariant harms_no_variety(old plan, plan, min_copy)
+
+    spec before = plan
+    top_up(edit plan, variety, min_copy)
+    proof resizing_is_harmless(before, plan, min_copy)
+  }
 }
 
 // Has each variety in turn make every rescue that it can. Returns whether there were any.
 fn take_turns(edit plan: Plan, edit land: Land) -> Bool {
+  claim terminates
+  claim land.min_copy == old land.min_copy and harms_no_variety(old plan, plan, land.min_copy)
+  claim if result { saves_a_variety(old plan, plan) } else { identical(plan, old plan) }
+
   var has_rescued = false
   for variety in 0..plan.allotments.size {
     while land.best_rescue(plan, variety) is some(rescue) {
+      invariant land.min_copy == old land.min_copy
+        and harms_no_variety(old plan, plan, land.min_copy)
+      invariant if has_rescued {
+        saves_a_variety(old plan, plan)
+      } else {
+        identical(plan, old plan)
+      }
+
+      decreases total_threats(plan.allotments, (old plan).survey.plots)
+
+      spec before = plan
       make(edit plan, land, variety, rescue)
+      proof exposure.threats_fall(before, plan)
       land.record(plan, variety, rescue)
       has_rescued = true
     }
@@ -29,25 +110,40 @@ fn take_turns(edit plan: Plan, edit land: Land) -> Bool {
   has_rescued
 }
 
+// Cuts what's needed for room and seed, and then adds or moves the copy.
 fn make(edit plan: Plan, land: Land, variety: VarietyId, rescue: Rescue) {
+  claim harms_no_variety(old plan, plan, land.min_copy) and saves_a_variety(old plan, plan)
+
+  min_copy = land.min_copy
   Planting { plot, tubers } = rescue.arrival()
-  cutting.cut(edit plan, land.residents[plot], tubers - plan.empty_places(plot), land.min_copy)
+  cutting.cut(edit plan, land.residents[plot], tubers - plan.empty_places(plot), min_copy)
   match rescue {
-    :add(_) => add_copy(edit plan, variety, plot, land.min_copy)
-    :move(move) => move_copy(edit plan, move, land.min_copy)
+    :add(_) => {
+      cutting.cut(edit plan, plan.copies_of(variety), tubers - plan.spare_seed(variety), min_copy)
+      proof resizing_is_harmless(old plan, plan, min_copy)
+      add_safely(edit plan, variety, plot, min_copy)
+    }
+    :move(move) => {
+      id = CopyId { variety, index: move.index }
+      cutting.cut(edit plan, [id], plan.planting(id).tubers - tubers, min_copy)
+      proof resizing_is_harmless(old plan, plan, min_copy)
+      spread.exchange_safely(edit plan, [move])
+    }
   }
 }
 
-fn add_copy(edit plan: Plan, variety: VarietyId, plot: PlotId, min_copy: Positive) {
-  own = plan.copies_of(variety)
-  cutting.cut(edit plan, own, min_copy - plan.spare_seed(variety), min_copy)
-  plan.add_copy(variety, Planting { plot, tubers: min_copy })
-}
+// The choice of a rescue isn't proved, so it's checked, here and in `add_copy`.
+fn add_safely(edit plan: Plan, variety: VarietyId, plot: PlotId, min_copy: Positive) {
+  require plan.allotments[variety].plantings.size < plan.survey.varieties[variety].copies
+  claim harms_no_variety(old plan, plan, min_copy) and saves_a_variety(old plan, plan)
 
-fn move_copy(edit plan: Plan, move: Move, min_copy: Positive) {
-  id = CopyId { variety: move.variety, index: move.index }
-  cutting.cut(edit plan, [id], plan.planting(id).tubers - move.tubers, min_copy)
-  spread.exchange_safely(edit plan, [move])
+  threats = exposure.threats(plan.allotments[variety].plantings, plan.survey.plots)
+  if threats.all(zone => plan.survey.plots[plot].zones.has(zone)) {
+    panic("a rescue gets its variety out of a zone")
+  }
+
+  plan.add_copy(variety, Planting { plot, tubers: min_copy })
+  prove is_saved((old plan).allotments[variety], plan.allotments[variety], plan.survey.plots)
 }
 
 fn by_tubers_planted(plan: Plan) -> List<VarietyId> {
@@ -57,7 +153,9 @@ fn by_tubers_planted(plan: Plan) -> List<VarietyId> {
 }
 
 // Plants the variety's spare seed in its smallest copies, as far as their plots have empty places.
-fn top_up(edit plan: Plan, variety: VarietyId) {
+fn top_up(edit plan: Plan, variety: VarietyId, min_copy: Positive) {
+  claim only_resizes(old plan, plan, min_copy)
+
   own = plan.copies_of(variety)
   columns = own.map(id => {
     planting = plan.planting(id)
@@ -65,6 +163,14 @@ fn top_up(edit plan: Plan, variety: VarietyId) {
   })
 
   for at, extra in leveling.shares(columns, plan.spare_seed(variety)) {
-    plan.resize_copy(own[at], extra)
+    invariant only_resizes(old plan, plan, min_copy)
+
+    cutting.resize_safely(edit plan, own[at], extra, min_copy)
   }
+}
+
+// A copy's size doesn't bear on which zones its variety survives.
+proof fn resizing_is_harmless(before: Plan, after: Plan, min_copy: Positive) {
+  require only_resizes(before, after, min_copy)
+  claim harms_no_variety(before, after, min_copy)
 }
