@@ -1,8 +1,8 @@
 // Cuts copies down to raise seed or room, but never below `min_copy`, the fewest tubers that are
 // worth planting as a copy.
 import ./leveling { Column }
-import ./plan { CopyId, Plan, Planting }
-import ./survey { Positive, VarietyId }
+import ./plan { Allotment, CopyId, Plan, Planting }
+import ./survey { PlotId, Positive, VarietyId }
 
 // Returns how many of a copy's tubers can't be cut.
 pub fn kept(planting: Planting, min_copy: Positive) -> Positive { min(planting.tubers, min_copy) }
@@ -11,20 +11,57 @@ fn surplus(planting: Planting, min_copy: Positive) -> Size {
   planting.tubers - kept(planting, min_copy)
 }
 
-// Returns whether the variety's spare seed, and cutting its own copies, could supply another copy.
+// The variety's spare seed, plus what cutting its own copies could free.
+pub spec fn seed_for_rescue(plan: Plan, variety: VarietyId, min_copy: Positive) -> Int {
+  plan.allotments[variety].reserved
+    - plan.survey.varieties[variety].reserve
+    + plan.allotments[variety].plantings.sum(planting => max(planting.tubers - min_copy, 0))
+}
+
+// The plot's empty places, plus what cutting the copies there could free.
+pub spec fn room_for_rescue(plan: Plan, plot: PlotId, min_copy: Positive) -> Int {
+  plan.survey.plots[plot].capacity - plan.loads[plot] + cuttable_in(plan.allotments, plot, min_copy)
+}
+
+spec fn cuttable_in(allotments: [Allotment], plot: Int, min_copy: Positive) -> Int {
+  allotments.sum(allotment => cuttable_share(allotment.plantings, plot, min_copy))
+}
+
+spec fn cuttable_share(plantings: [Planting], plot: Int, min_copy: Positive) -> Int {
+  plantings.sum(planting => if planting.plot == plot {
+    max(planting.tubers - min_copy, 0)
+  } else {
+    0
+  })
+}
+
 pub fn can_raise_a_copy(plan: Plan, variety: VarietyId, min_copy: Positive) -> Bool {
+  claim result == (seed_for_rescue(plan, variety, min_copy) >= min_copy)
+
   cuttable = plan.allotments[variety].plantings.sum(planting => surplus(planting, min_copy))
   plan.spare_seed(variety) + cuttable >= min_copy
 }
 
-// Returns each plot's empty places, plus what cutting could free there.
 pub fn rooms(plan: Plan, min_copy: Positive) -> List<Int> {
-  var left: List<Int> = plan.survey.plots.map(plot => Int(plot.capacity))
-  for allotment in plan.allotments {
-    for planting in allotment.plantings { left[planting.plot] -= kept(planting, min_copy) }
+  claim result.size == plan.survey.plots.size
+  claim every id, room in result { room == room_for_rescue(plan, id, min_copy) }
+
+  var found = List<Int>.filled_by(plan.survey.plots.size, plot => plan.empty_places(plot))
+  for done, allotment in plan.allotments {
+    for at, planting in allotment.plantings {
+      invariant every id, room in found {
+        room
+          == plan.survey.plots[id].capacity
+            - plan.loads[id]
+            + cuttable_in(plan.allotments[..done], id, min_copy)
+            + cuttable_share(allotment.plantings[..at], id, min_copy)
+      }
+
+      found[planting.plot] += surplus(planting, min_copy)
+    }
   }
 
-  left
+  found
 }
 
 // Every copy stays where it was, and none is cut below `min_copy`.

@@ -2,7 +2,7 @@
 import ./cutting
 import ./plan { Plan }
 import ./rescue { Land }
-import ./survey { PlotId, VarietyId, ZoneId }
+import ./survey { PlotId, Positive, VarietyId, ZoneId }
 
 pub type Obstacle =
   | no_seed
@@ -16,14 +16,23 @@ pub type Obstacle =
   | spare_seed(plot: Text)  // The old plan had no room for it, but the exchanges have left some.
 
 // What each obstacle tells the growers, about a copy outside the zone, or anywhere if there's none.
-spec fn is_so(obstacle: Obstacle, plan: Plan, id: VarietyId, zone: ZoneId?) -> Bool {
+// `min_copy` is given for a planted variety in a resized plan.
+spec fn is_so(
+  obstacle: Obstacle,
+  plan: Plan,
+  id: VarietyId,
+  zone: ZoneId?,
+  min_copy: Positive?,
+) -> Bool {
   variety = plan.survey.varieties[id]
   plots = plan.survey.plots
   match obstacle {
     :no_seed => variety.stock == variety.reserve
     :one_tuber => variety.stock == variety.reserve + 1
     :one_copy_asked => variety.copies == 1
-    :too_little_seed => plan.allotments[id].plantings.size == 1
+    :too_little_seed => min_copy is some(tubers)
+      and plan.allotments[id].plantings.size == 1
+      and cutting.seed_for_rescue(plan, id, tubers) < tubers
     :no_suitable_plot => every at in 0..plots.size { not would_help(plan, id, at, zone) }
 
     // None of these communities is permitted yet, each has a plot that would help, and no other
@@ -41,17 +50,17 @@ spec fn is_so(obstacle: Obstacle, plan: Plan, id: VarietyId, zone: ZoneId?) -> B
     :no_room => (any at in 0..plots.size { is_open(plan, id, at, zone) })
       and every at in 0..plots.size {
         if is_open(plan, id, at, zone) {
-          not fits_a_copy(plan, id, at) and not fits_spare_seed(plan, id, at)
+          not fits_a_copy(plan, id, at, min_copy) and not fits_spare_seed(plan, id, at, min_copy)
         }
       }
 
     // That the move would add a threat isn't proved. It's so if the search left no helpful move.
     :other_zone(name) => any at, plot in plots {
-      plot.name == name and is_open(plan, id, at, zone) and fits_a_copy(plan, id, at)
+      plot.name == name and is_first_with_room(plan, id, at, zone, min_copy)
     }
 
     :spare_seed(name) => any at, plot in plots {
-      plot.name == name and is_open(plan, id, at, zone) and fits_spare_seed(plan, id, at)
+      plot.name == name and is_open(plan, id, at, zone) and fits_spare_seed(plan, id, at, min_copy)
     }
   }
 }
@@ -67,22 +76,46 @@ spec fn is_open(plan: Plan, id: VarietyId, at: PlotId, zone: ZoneId?) -> Bool {
     and plan.survey.varieties[id].permitted.has(plan.survey.plots[at].community)
 }
 
-spec fn fits_a_copy(plan: Plan, id: VarietyId, at: PlotId) -> Bool {
-  any planting in plan.allotments[id].plantings {
-    plan.loads[at] + planting.tubers <= plan.survey.plots[at].capacity
+spec fn is_first_with_room(
+  plan: Plan,
+  id: VarietyId,
+  at: PlotId,
+  zone: ZoneId?,
+  min_copy: Positive?,
+) -> Bool {
+  is_open(plan, id, at, zone) and fits_a_copy(plan, id, at, min_copy) and every earlier in 0..at {
+    not (is_open(plan, id, earlier, zone) and fits_a_copy(plan, id, earlier, min_copy))
   }
 }
 
-spec fn fits_spare_seed(plan: Plan, id: VarietyId, at: PlotId) -> Bool {
-  plan.allotments[id].reserved > plan.survey.varieties[id].reserve
+spec fn fits_a_copy(plan: Plan, id: VarietyId, at: PlotId, min_copy: Positive?) -> Bool {
+  plantings = plan.allotments[id].plantings
+  if min_copy is some(tubers) {
+    room = cutting.room_for_rescue(plan, at, tubers)
+    tubers <= room
+      or (plantings.size >= 2 and any planting in plantings { planting.tubers <= room })
+  } else {
+    any planting in plantings {
+      plan.loads[at] + planting.tubers <= plan.survey.plots[at].capacity
+    }
+  }
+}
+
+spec fn fits_spare_seed(plan: Plan, id: VarietyId, at: PlotId, min_copy: Positive?) -> Bool {
+  min_copy is none
+    and plan.allotments[id].reserved > plan.survey.varieties[id].reserve
     and plan.loads[at] < plan.survey.plots[at].capacity
 }
 
+spec fn is_current(land: Land?, plan: Plan) -> Bool {
+  if land is some(resized) { resized.has_rooms_of(plan) } else { true }
+}
+
 pub fn why_unplanted(plan: Plan, id: VarietyId) -> Obstacle {
-  claim is_so(result, plan, id, none)
+  claim is_so(result, plan, id, none, none)
 
   // Nobody is sent to look for land when there's no seed to plant in it.
-  claim (result is :no_seed) == is_so(:no_seed, plan, id, none)
+  claim (result is :no_seed) == is_so(:no_seed, plan, id, none, none)
 
   variety = plan.survey.varieties[id]
   if variety.stock == variety.reserve { return :no_seed }
@@ -91,11 +124,17 @@ pub fn why_unplanted(plan: Plan, id: VarietyId) -> Obstacle {
 
 // Says why the variety has no copy outside this zone. If the plan was resized, pass its Land.
 pub fn why_confined(plan: Plan, id: VarietyId, zone: ZoneId, land: Land? = none) -> Obstacle {
-  claim is_so(result, plan, id, zone)
+  proved require is_current(land, plan)
+  spec min_copy = land?.min_copy
+  claim is_so(result, plan, id, zone, min_copy)
 
   // Nor when the variety would have only one copy, whatever land there was.
   claim (result is :one_tuber | :one_copy_asked)
-    == (is_so(:one_tuber, plan, id, zone) or is_so(:one_copy_asked, plan, id, zone))
+    == (is_so(:one_tuber, plan, id, zone, min_copy)
+      or is_so(:one_copy_asked, plan, id, zone, min_copy))
+  claim if result is not :one_tuber | :one_copy_asked {
+    (result is :too_little_seed) == is_so(:too_little_seed, plan, id, zone, min_copy)
+  }
 
   variety = plan.survey.varieties[id]
   if variety.stock - variety.reserve == 1 { return :one_tuber }
@@ -108,8 +147,10 @@ pub fn why_confined(plan: Plan, id: VarietyId, zone: ZoneId, land: Land? = none)
 }
 
 fn why_not_in(plan: Plan, id: VarietyId, zone: ZoneId?, land: Land?) -> Obstacle {
-  claim is_so(result, plan, id, zone)
-  claim result is not :no_seed | :one_tuber | :one_copy_asked
+  proved require id < plan.allotments.size, is_current(land, plan)
+  spec min_copy = land?.min_copy
+  claim is_so(result, plan, id, zone, min_copy)
+  claim result is not :no_seed | :one_tuber | :one_copy_asked | :too_little_seed
 
   offers_spare_seed = land is none and plan.spare_seed(id) > 0
   var to_ask = Set<Text>(), is_any_permitted = false, roomy: PlotId? = none
@@ -117,14 +158,15 @@ fn why_not_in(plan: Plan, id: VarietyId, zone: ZoneId?, land: Land?) -> Obstacle
     invariant is_any_permitted == any at in 0..plot_id { is_open(plan, id, at, zone) }
     invariant every at in 0..plot_id {
       if is_open(plan, id, at, zone) {
-        not fits_spare_seed(plan, id, at) and (roomy is not none or not fits_a_copy(plan, id, at))
+        not fits_spare_seed(plan, id, at, min_copy)
+          and (roomy is not none or not fits_a_copy(plan, id, at, min_copy))
       } else {
         not would_help(plan, id, at, zone) or to_ask.has(plan.survey.plots[at].community)
       }
     }
 
     invariant if roomy is some(at) {
-      at < plot_id and is_open(plan, id, at, zone) and fits_a_copy(plan, id, at)
+      at < plot_id and is_first_with_room(plan, id, at, zone, min_copy)
     }
 
     invariant every community in to_ask {
@@ -151,10 +193,13 @@ fn why_not_in(plan: Plan, id: VarietyId, zone: ZoneId?, land: Land?) -> Obstacle
 }
 
 fn has_room_for_a_copy(plan: Plan, id: VarietyId, at: PlotId, land: Land?) -> Bool {
+  proved require is_current(land, plan)
+  claim result == fits_a_copy(plan, id, at, land?.min_copy)
+
   plantings = plan.allotments[id].plantings
   resized = land else return plantings.any(planting => planting.tubers <= plan.empty_places(at))
 
   // A rescue never moves a lone copy, so however small that is, the room is for a new one.
-  if plantings.size == 1 { return resized.min_copy <= resized.rooms[at] }
+  if plantings.size < 2 { return resized.min_copy <= resized.rooms[at] }
   plantings.any(planting => cutting.kept(planting, resized.min_copy) <= resized.rooms[at])
 }

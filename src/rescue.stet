@@ -22,7 +22,14 @@ pub type Land {
   pub readonly rooms: List<Int>,               // counting what cutting could free
 }
 
+pub spec fn Land.has_rooms_of(self, plan: Plan) -> Bool {
+  @rooms.size == plan.survey.plots.size
+    and every id, room in @rooms { room == cutting.room_for_rescue(plan, id, @min_copy) }
+}
+
 pub fn Land.new(plan: Plan, min_copy: Positive) -> Land {
+  claim result.min_copy == min_copy and result.has_rooms_of(plan)
+
   var residents = List.filled(plan.survey.plots.size, List<CopyId>())
   for variety, allotment in plan.allotments {
     for index, planting in allotment.plantings {
