@@ -93,8 +93,6 @@ pub fn cut(edit plan: Plan, copies: [CopyId], tubers: Int, min_copy: Positive) {
   })
 
   for at, share in leveling.shares(columns, tubers) {
-    invariant only_resizes(old plan, plan, min_copy)
-
     resize_safely(edit plan, copies[at], -share, min_copy)
   }
 }

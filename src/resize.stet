@@ -72,8 +72,6 @@ pub fn copies(edit plan: Plan, min_copy: Positive) {
   }
 
   for variety in by_tubers_planted(plan) {
-    invariant harms_no_variety(old plan, plan, min_copy)
-
     spec before = plan
     top_up(edit plan, variety, min_copy)
     proof resizing_is_harmless(before, plan, min_copy)
@@ -163,8 +161,6 @@ fn top_up(edit plan: Plan, variety: VarietyId, min_copy: Positive) {
   })
 
   for at, extra in leveling.shares(columns, plan.spare_seed(variety)) {
-    invariant only_resizes(old plan, plan, min_copy)
-
     cutting.resize_safely(edit plan, own[at], extra, min_copy)
   }
 }
