@@ -23,7 +23,18 @@ That begins as below, and goes on with each community's planting list and each v
       Yana Suytu   Plateau frost  needs permission for Sacaca or Paru Paru
       Puka Huayro  River blight   there's only one tuber to plant
 
-It exits with 0 if it printed a plan, even one with exposed varieties, 1 if the old module's plan breaks a rule, 2 for a missing or mistaken sheet, and 3 if output was lost.
+It exits with 0 if it printed a plan, even one with exposed varieties, 1 if the old module's plan breaks a rule, 2 for a mistaken option or a missing or mistaken sheet, and 3 if output was lost.
+
+## When land is short
+Whole plantings can't move if no plot has room for them. So there's an option to resize copies too, where N is the fewest tubers worth planting as a copy:
+
+    tmp/main example --resize N
+
+Two stages then follow the exchanges, and NOTES.md has their rules in full.
+- **Rescues.** An exposed variety adds a copy of N tubers outside the zone, if it has fewer than were asked for, or moves one there and cuts it to N. Other copies are cut to raise the seed or the room, but never below N.
+- **Topping up.** Each variety plants its spare seed, which is what's unplanted beyond the reserve that was asked for, in its smallest copies whose plots have empty places.
+
+The lists mark a resized copy as in "(old plan: 50 in Qocha Pata)", and an added one as "(new copy)". The report ends with the tubers planted in each plan. The new plan may plant fewer, since cut tubers can't always be planted again.
 
 ## The sheets
 The folder has four CSV files, in UTF-8. Those in example/ are invented. Any sheet may also have a `notes` column.
@@ -40,29 +51,32 @@ Altitudes are whole meters, and positions are decimal degrees.
 Check the zones in the report's first table, since a mistyped name makes a new zone, and can hide an exposed variety. The report warns of names that differ only in accents, spaces or punctuation, but not of a wrong letter.
 
 ## What's proved, checked and tested
-**Checked on every run.** Python is trusted to say which altitudes are suitable. Its plan is checked against the first three rules below, and each exchange is checked on the plots and varieties that it touches. An exchange also has to get a variety out of a zone, and each other planting that it moves has to have no room to stay. If a check fails, the program stops and prints no plan.
+**Checked on every run.** Python is trusted to say which altitudes are suitable. Its plan is checked against the first three rules below, and each exchange is checked on the plots and varieties that it touches. An exchange also has to get a variety out of a zone, and each other planting that it moves has to have no room to stay. Each cut, rescue and top-up is checked as it's made too, against the rules below, and a rescue has to get its variety out of a zone. If a check fails, the program stops and prints no plan.
 
 **Proved.** Those checks are enough, for every input. In any plan that reaches the report:
 - No variety goes to a community without its guardians' permission, or to a plot that the old module finds unsuitable.
 - Each variety's planted and reserved tubers add up exactly to its stock, and at least the reserve that was asked for is held back.
 - No plot is overfilled.
 - No zone's loss wipes out a variety in the new plan that would have survived it in the old. So the number that each zone wipes out never rises, and nor does the total exposed to any zone. All those numbers are counted correctly, and the total counts each variety once.
-- Each variety has the same reserve in both plans, and copies of the same sizes, each in a different plot.
-- The new plan is the same as the old unless it saves some variety from some zone.
+- Each of a variety's copies is in a different plot.
+- Without `--resize`, each variety has the same reserve in both plans, and copies of the same sizes. The new plan is the same as the old unless it saves some variety from some zone.
+- Resizing never costs a variety a copy, or adds one beyond those that were asked for. It cuts no copy below N, adds none that's smaller, and exposes no variety to a zone that it would have survived without resizing.
 - The reason that's chosen for an exposed variety is true of the plan:
   - "Needs permission" names just the communities with a suitable plot outside the zone, and none is permitted already. Their plots may be full or too small, so permission may not be enough.
-  - "No room" means that there are permitted, suitable plots outside the zone, and none has room for a whole copy or for any spare seed. Part of a copy might fit.
-  - A plot that's named is permitted, suitable, outside the zone and has the room. That moving a copy there would expose it to another zone is only tested.
+  - "No room" means that there are permitted, suitable plots outside the zone, and none has room for a whole copy or for any spare seed. Part of a copy might fit. For a planted variety in a resized plan, it means that none has room for N tubers, or for a smaller copy that could move, even counting what cutting could free.
+  - "Too little seed" means that the variety has one copy, and that its spare seed and cutting that copy can't raise N tubers.
+  - A plot that's named is permitted, suitable, outside the zone and has the room. "Moving a copy" names the first such plot. That the move would expose it to another zone is only tested.
 
-It's also proved that the search always ends, with a plan or at a failed check, though not how soon. That it saves any variety is only tested.
+It's also proved that the search and the resizing always end, with a plan or at a failed check, though not how soon. That either saves any variety is only tested.
 
 The proofs begin with the sheets as they were read and with Python's answers, and stop before the report is put into words.
 
 **Only tested.**
 - Reading the sheets. Drawn sheets, with rows and columns in any order and look-alike names in any case, spacing, style of punctuation and form of accent, have to be read as they were meant. The warning about zones has to name just those that look alike.
 - The Python module, and passing data to it and back. The old plan in the report has to be the one that the module gives when it's called directly.
-- Printing. test/seasons.py audits the report's counts, exposed varieties, reasons, lists and stock against the sheets, for up to 4,000 varieties in 600 plots.
-- Speed. With up to 40 tubers of each variety, a season of that size takes 4 to 15 seconds and up to 270 MB. With up to 400 and full plots it can take half a minute, and with thousands, many minutes. test/speed.py and slow/shapes.py limit the time for the first two.
-- That a good old plan and the search's exchanges pass the checks.
+- Printing. test/seasons.py audits the report's counts, exposed varieties, reasons, lists and stock against the sheets, for up to 4,000 varieties in 600 plots. test/resized.py does the same with `--resize`, for up to 1,300 varieties, and audits the marks on copies and the tubers planted.
+- Speed. With up to 40 tubers of each variety, a season of that size takes 4 to 15 seconds and up to 270 MB. With up to 400 and full plots it can take half a minute, and with thousands, many minutes. test/speed.py and slow/shapes.py limit the time for the first two. Resizing added under a second to seasons of that size, even with 10^15 tubers of a variety. It added 13 seconds to one that was built to need 300 rounds of rescues.
+- That a good old plan, the search's exchanges and the steps of resizing pass the checks.
+- Which rescues are made, which copies are cut and by how much, and topping up. On drawn seasons, the plan has to be the same as that of a slow model, which tries every rescue and handles one tuber at a time.
 - That the smallest variety does as well as if no other could move, and that lone copies get only the room that's left.
 - That an exchange needs all of its moves, and that no single move or swap is left that would help without harming a variety. Both are tried on drawn seasons, with three communities and up to four copies of unequal sizes. The search can miss a longer exchange, so the new plan isn't always the best possible.
