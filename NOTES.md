@@ -1,10 +1,10 @@
 # Notes
 
 ## Open questions
+- **May a first copy raise the number that a zone would wipe out?** An unplanted variety is in no count, so planting it in a zone that it can't then be rescued from adds one. The ticket on first copies asks for that, but SPEC.md says that the number never rises, and we keep that rule (4, below). So such a copy is planted only while the counts stay within the old plan's. Otherwise the variety tries its next plot, and may stay unplanted, though that loses it for certain. Should the rule count only the varieties that the old plan planted?
 - **Does a reserve save a variety?** We assume not, since a tuber doesn't keep past its season. A zone's loss wipes out a variety when all of its plantings are in that zone, whatever is in store.
-- **Which number never rises?** It could be each zone's count, the worst zone's, or the count of varieties that some zone would wipe out. We keep all three, by never exposing a variety to a zone that it would have survived. So one variety is never put at risk to save two.
+- **Which number never rises?** It could be each zone's count, the worst zone's, or the count of varieties that some zone would wipe out. We keep all three. Nor is a variety ever exposed to a zone that it would have survived, so one is never put at risk to save two.
 - **Did the old module respect permissions?** We assume so. If it didn't, no permitted plan could be sure to do as well as it does.
-- **Should resizing make room for a variety that the old plan leaves unplanted?** The ticket gives turns only to planted varieties, so it stays unplanted, even where cutting could free a copy's room, and topping up may fill the places that it could have had. It's listed as exposed, and counted under no zone. If the final plan has empty places for it, the report names the plot.
 - **Is a plot in no zone safe?** We take the growers at their word, and no test loses it. The report names such plots, in case one was forgotten.
 
 ## Rules that must always hold
@@ -17,7 +17,9 @@ The new plan is the one that's printed, resized or not. N is the number that `--
 5. No variety is planted where the old module finds the altitude unsuitable.
 6. The exchanges never cost a variety a copy or a planted tuber, and never touch its reserve.
 7. Resizing never costs a variety a copy, gives it more than were asked for, cuts a copy below N, or plants the reserve that was asked for.
-8. Resizing exposes no variety to a zone that it would have survived without resizing.
+8. Resizing exposes no variety to a zone that it would have survived without resizing. One that's left unplanted survives nothing, since its seed won't keep.
+
+Rules 1, 3, 5 and 7 cover first copies too, and the cuts that make room for them.
 
 ## Other rules
 - The old module splits a variety's seed evenly among its copies, and gives every variety a first copy before any gets a second. Varieties with the fewest permitted, suitable plots go first.
@@ -33,12 +35,16 @@ The new plan is the one that's printed, resized or not. N is the number that `--
 - An unknown column is refused, and so is a row that names an unknown variety, an unknown plot or a community with no plot. A repeated row of permissions or zones is ignored.
 
 ## Rules of resizing
-With `--resize N`, rescues and then topping up follow the exchanges. Spare seed is a variety's unplanted seed beyond the reserve asked for, and "first" means in the sheets.
+With `--resize N`, rescues, first copies and then topping up follow the exchanges. Spare seed is a variety's unplanted seed beyond the reserve asked for, and "first" means in the sheets.
 - N is a whole number of at least 1, however large. Anything else exits with 2, and prints no plan.
 - Planted varieties take turns in sheet order, each making every rescue it can, until a whole round makes none. A rescue puts a copy in a permitted, suitable plot where the variety has none. It gets the variety out of a zone, and exposes it to no new one.
 - A variety with fewer copies than asked for may add one of N tubers, from its spare seed, and then by cutting its own copies. One with two or more copies may move one, which arrives with N tubers, or whole if it's smaller. The rest becomes spare seed.
 - The copy takes the plot's empty places, and then room made by cutting the copies there, whose tubers become their varieties' spare seed. Cutting takes just what's needed, a tuber at a time from the largest copy (on a tie, the first variety or plot), and never takes a copy below N.
 - Among possible rescues, the order of preference is: the fewest zones still exposed to, adding over moving, the fewest tubers cut from other varieties, the first plot to go to, moving the smallest copy, the first plot to leave.
+- After the rescues, each unplanted variety that has spare seed takes one turn, in sheet order. It plants a first copy of N tubers, or of all its spare seed if that's less, in a permitted, suitable plot, and gets the room as a rescue does. It then makes every rescue it can, and from then on is a planted variety like any other.
+- Among the plots that can make room for a first copy, the order of preference is: in the fewest zones, the fewest tubers cut from other varieties, the first plot.
+- A plot is passed over if the turn, with its rescues, would end with any zone's count or the total exposed above the old plan's. So what the exchanges and rescues took off the counts goes to exposed first copies, in sheet order.
 - In topping up, each variety has one turn, fewest planted tubers first, ties in sheet order. It plants its spare seed a tuber at a time, in its smallest copy whose plot has an empty place (on a tie, the first plot).
-- Huge stocks don't slow either stage.
+- Huge stocks don't slow any stage.
 - The reasons describe the final plan. Only unplanted varieties get the one about spare seed. For a planted variety, room means room for a rescue's copy, counting what cutting could free, and the first plot that has it is named. So a variety with one copy needs room for N, even if that copy is smaller.
+- If a plot could make room for an unplanted variety's first copy, the reason is that planting it would raise the number wiped out, and the first such plot is named. That comes before the reason about spare seed, which is left for empty places that are too few for a first copy.
