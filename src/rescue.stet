@@ -2,7 +2,7 @@
 import ./cutting
 import ./exposure
 import ./plan { CopyId, Move, Plan, Planting }
-import ./survey { PlotId, Positive, VarietyId }
+import ./survey { PlotId, Positive, VarietyId, ZoneId }
 
 // A copy that moves is first cut to the move's tubers.
 pub type Rescue = add(Planting) | move(Move)
@@ -55,10 +55,41 @@ pub fn Land.record(edit self, plan: Plan, variety: VarietyId, rescue: Rescue) {
 }
 
 pub fn Land.best_rescue(self, plan: Plan, variety: VarietyId) -> Rescue? {
-  (plots, plantings) = (plan.survey.plots, plan.allotments[variety].plantings)
+  has_seed = cutting.can_raise_a_copy(plan, variety, @min_copy)
+  @best_rescue_from(plan.allotments[variety].plantings, has_seed, plan, variety)
+}
+
+// Returns the zones that an unplanted variety would be exposed to, if it planted this first copy
+// and then made every rescue that it could. That needs no copy of the plan, since no rescue goes to
+// a plot that the variety has been in, and the others' room wouldn't change.
+pub fn Land.forecast(self, plan: Plan, variety: VarietyId, first: Planting) -> List<ZoneId> {
+  var plantings: List<Planting> = [first]
+
+  // Each rescue gets it out of at least one of the first plot's zones.
+  for _ in plan.survey.plots[first.plot].zones {
+    // None of its copies is large enough to cut.
+    seed = plan.spare_seed(variety) - plantings.sum(planting => planting.tubers)
+    rescue = @best_rescue_from(plantings, seed >= @min_copy, plan, variety) else break
+    match rescue {
+      :add(planting) => plantings.push(planting)
+      :move(move) => plantings[move.index] = rescue.arrival()
+    }
+  }
+
+  exposure.threats(plantings, plan.survey.plots)
+}
+
+// The variety is taken to have these plantings, whatever the plan says.
+fn Land.best_rescue_from(
+  self,
+  plantings: [Planting],
+  has_seed: Bool,
+  plan: Plan,
+  variety: VarietyId,
+) -> Rescue? {
+  plots = plan.survey.plots
   threats = exposure.threats(plantings, plots)
-  can_add = plantings.size < plan.survey.varieties[variety].copies
-    and cutting.can_raise_a_copy(plan, variety, @min_copy)
+  can_add = has_seed and plantings.size < plan.survey.varieties[variety].copies
   can_move = plantings.size >= 2
   if threats.is_empty() or not (can_add or can_move) { return none }
 
@@ -70,7 +101,7 @@ pub fn Land.best_rescue(self, plan: Plan, variety: VarietyId) -> Rescue? {
 
     if can_add and @min_copy <= @rooms[to] {
       rescue: Rescue = :add(Planting { plot: to, tubers: @min_copy })
-      possible.push((rank(plan, rescue, zones_left), rescue))
+      possible.push((rank(plan, plantings, rescue, zones_left), rescue))
     }
 
     if not can_move { continue }
@@ -78,7 +109,7 @@ pub fn Land.best_rescue(self, plan: Plan, variety: VarietyId) -> Rescue? {
       tubers = cutting.kept(planting, @min_copy)
       move = Move { variety, index, tubers, from: planting.plot, to }
       if tubers <= @rooms[to] and exposure.adds_no_threat(move, plantings, plots) {
-        possible.push((rank(plan, :move(move), zones_left), :move(move)))
+        possible.push((rank(plan, plantings, :move(move), zones_left), :move(move)))
       }
     }
   }
@@ -97,13 +128,13 @@ data Rank {
 
 Rank is Ordered
 
-fn rank(plan: Plan, rescue: Rescue, zones_left: Int) -> Rank {
+fn rank(plan: Plan, plantings: [Planting], rescue: Rescue, zones_left: Int) -> Rank {
   Planting { plot: to, tubers } = rescue.arrival()
   cut_from_others = max(tubers - plan.empty_places(to), 0)
   match rescue {
     :add(_) => Rank { zones_left, is_move: false, cut_from_others, to }
     :move(move) => {
-      size = plan.allotments[move.variety].plantings[move.index].tubers
+      size = plantings[move.index].tubers
       Rank { zones_left, is_move: true, cut_from_others, to, leaving: (size, move.from) }
     }
   }
