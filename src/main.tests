@@ -372,31 +372,33 @@ test "new copies are cut from a variety's own, and one variety has too little se
         (exposed to any zone)         4         2
 
       Varieties still exposed
-        Leqechu      Blight         there's too little seed for a second copy
-        Ruk'i        (not planted)  no room was found for it
-        Puka Huayro  (not planted)  no room was found for it
-        Alqa Warmi   Frost          needs permission for Sacaca
+        Leqechu     Blight  there's too little seed for a second copy
+        Alqa Warmi  Frost   needs permission for Sacaca
 
       Planting list for Amaru
         Hatun Pampa: 22 of 22 tubers
-          Puma Maki    9  (old plan: 10 in Hatun Pampa)
+          Puma Maki    6  (old plan: 10 in Hatun Pampa)
           Yana Suytu   3  (new copy)
-          Alqa Warmi  10  (old plan: 12 in Hatun Pampa)
+          Ruk'i        3  (new copy)
+          Puka Huayro  3  (new copy)
+          Alqa Warmi   7  (old plan: 12 in Hatun Pampa)
 
       Planting list for Sacaca
         Mayu Pata: 23 of 23 tubers
           Puma Maki    3  (new copy)
-          Yana Suytu  15  (old plan: 18 in Mayu Pata)
+          Yana Suytu   9  (old plan: 18 in Mayu Pata)
           Leqechu      5
+          Ruk'i        3  (new copy)
+          Puka Huayro  3  (new copy)
 
       Seed stock
         Variety      Copies  Planted  Reserved  Stock
-        Puma Maki    2 of 2       12        10     22
-        Yana Suytu   2 of 2       18         0     18
+        Puma Maki    2 of 2        9        13     22
+        Yana Suytu   2 of 2       12         6     18
         Leqechu      1 of 2        5         0      5
-        Ruk'i        0 of 2        0        16     16
-        Puka Huayro  0 of 2        0        18     18
-        Alqa Warmi   1 of 2       10         2     12
+        Ruk'i        2 of 2        6        10     16
+        Puka Huayro  2 of 2        6        12     18
+        Alqa Warmi   1 of 2        7         5     12
 
       Tubers planted: 45 in the old plan, 45 in the new
       """,

@@ -15,7 +15,7 @@ pub fn Rescue.arrival(self) -> Planting {
 }
 
 // What a plan has in each plot. Cutting doesn't change it, but pass each rescue to `record` once
-// it's made.
+// it's made, and each first copy as one that adds.
 pub type Land {
   pub readonly min_copy: Positive,
   pub readonly residents: List<List<CopyId>>,  // in the order of the sheet of varieties

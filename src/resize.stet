@@ -1,9 +1,11 @@
-// The stages that follow the exchanges when copies may change in size: rescues, and then topping
-// up. `min_copy` is the fewest tubers worth planting as a copy.
+// The stages that follow the exchanges when copies may change in size: rescues, first copies, and
+// then topping up. `min_copy` is the fewest tubers worth planting as a copy.
 import ./cutting { only_resizes }
 import ./exposure {
   exposed_count, is_no_worse, is_saved, saves_a_variety, total_threats, wiped_out_count,
 }
+import ./first_copy
+import ./headroom { Headroom }
 import ./leveling { Column }
 import ./plan { CopyId, Plan, Planting }
 import ./rescue { Land, Rescue }
@@ -40,7 +42,8 @@ pub spec fn harms_no_variety(before: Plan, after: Plan, min_copy: Positive) -> B
     }
 }
 
-pub fn copies(edit plan: Plan, min_copy: Positive) {
+// `nearest` is the old plan, and `plan` is what the exchanges made of it.
+pub fn copies(edit plan: Plan, nearest: Plan, min_copy: Positive) {
   claim terminates
   claim harms_no_variety(old plan, plan, min_copy)
 
@@ -71,6 +74,7 @@ pub fn copies(edit plan: Plan, min_copy: Positive) {
     }
   }
 
+  plant_the_unplanted(edit plan, edit land, nearest)
   for variety in by_tubers_planted(plan) {
     spec before = plan
     top_up(edit plan, variety, min_copy)
@@ -86,23 +90,29 @@ fn take_turns(edit plan: Plan, edit land: Land) -> Bool {
 
   var has_rescued = false
   for variety in 0..plan.allotments.size {
-    while land.best_rescue(plan, variety) is some(rescue) {
-      invariant land.min_copy == old land.min_copy
-        and harms_no_variety(old plan, plan, land.min_copy)
-      invariant if has_rescued {
-        saves_a_variety(old plan, plan)
-      } else {
-        identical(plan, old plan)
-      }
+    if make_rescues(edit plan, edit land, variety) { has_rescued = true }
+  }
 
-      decreases total_threats(plan.allotments, (old plan).survey.plots)
+  has_rescued
+}
 
-      spec before = plan
-      make(edit plan, land, variety, rescue)
-      proof exposure.threats_fall(before, plan)
-      land.record(plan, variety, rescue)
-      has_rescued = true
-    }
+// Makes every rescue that the variety can. Returns whether there were any.
+fn make_rescues(edit plan: Plan, edit land: Land, variety: VarietyId) -> Bool {
+  claim terminates
+  claim land.min_copy == old land.min_copy and harms_no_variety(old plan, plan, land.min_copy)
+  claim if result { saves_a_variety(old plan, plan) } else { identical(plan, old plan) }
+
+  var has_rescued = false
+  while land.best_rescue(plan, variety) is some(rescue) {
+    invariant land.min_copy == old land.min_copy and harms_no_variety(old plan, plan, land.min_copy)
+    invariant if has_rescued { saves_a_variety(old plan, plan) } else { identical(plan, old plan) }
+    decreases total_threats(plan.allotments, (old plan).survey.plots)
+
+    spec before = plan
+    make(edit plan, land, variety, rescue)
+    proof exposure.threats_fall(before, plan)
+    land.record(plan, variety, rescue)
+    has_rescued = true
   }
 
   has_rescued
@@ -142,6 +152,28 @@ fn add_safely(edit plan: Plan, variety: VarietyId, plot: PlotId, min_copy: Posit
 
   plan.add_copy(variety, Planting { plot, tubers: min_copy })
   prove is_saved((old plan).allotments[variety], plan.allotments[variety], plan.survey.plots)
+}
+
+// Gives each unplanted variety a turn, to plant a first copy and make its rescues. These turns only
+// use up room, so no other variety needs another.
+fn plant_the_unplanted(edit plan: Plan, edit land: Land, nearest: Plan) {
+  var headroom = Headroom.new(nearest, plan)
+  for variety in 0..plan.allotments.size {
+    if not plan.allotments[variety].plantings.is_empty() { continue }
+    first = first_copy.best(plan, land, headroom, variety) else continue
+    plant_first(edit plan, edit land, variety, first)
+
+    // The forecast isn't proved, so `spend` checks where the variety really ended up.
+    headroom.spend(exposure.threats(plan.allotments[variety].plantings, plan.survey.plots))
+  }
+}
+
+fn plant_first(edit plan: Plan, edit land: Land, variety: VarietyId, first: Planting) {
+  Planting { plot, tubers } = first
+  cutting.cut(edit plan, land.residents[plot], tubers - plan.empty_places(plot), land.min_copy)
+  plan.add_copy(variety, first)
+  land.record(plan, variety, :add(first))
+  _ = make_rescues(edit plan, edit land, variety)
 }
 
 fn by_tubers_planted(plan: Plan) -> List<VarietyId> {

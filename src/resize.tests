@@ -5,8 +5,9 @@ import ./plan { Allotment }
 import ./survey { Plot }
 
 fn resized(plots: [Plot], allotments: [Allotment], min_copy: Positive = 3) -> List<Allotment> {
-  var plan = plan_of(plots, allotments)
-  copies(edit plan, min_copy)
+  nearest = plan_of(plots, allotments)
+  var plan = copy nearest
+  copies(edit plan, nearest, min_copy)
   plan.allotments
 }
 
@@ -18,8 +19,14 @@ test "spare seed goes to the smallest copy that has an empty place, or the first
 
 test "the variety with the fewest planted tubers tops up first, or the first on a tie" {
   (large, small) = (allotment_of([(0, 3)], 4), allotment_of([(0, 2)], 4))
+  expect resized([plot_of(12)], [large, small, small])
+    == [large, allotment_of([(0, 6)]), allotment_of([(0, 3)], 3)]
+}
+
+test "a first copy gets its room before anyone tops up" {
+  (large, small) = (allotment_of([(0, 3)], 4), allotment_of([(0, 2)], 4))
   expect resized([plot_of(12)], [large, small, small, allotment_of([], 4)])
-    == [large, allotment_of([(0, 6)]), allotment_of([(0, 3)], 3), allotment_of([], 4)]
+    == [large, allotment_of([(0, 4)], 2), small, allotment_of([(0, 3)], 1)]
 }
 
 test "a variety adds a copy from its spare seed, and then by cutting its own" {
@@ -40,13 +47,30 @@ test "room that a move frees goes to an earlier variety in the next round" {
     == [allotment_of([(0, 3), (2, 3)]), allotment_of([(1, 3), (3, 2)])]
 }
 
+test "a first copy may go where a rescue then makes it safe" {
+  plots = [plot_of(3, [frost]), plot_of(3, [blight])]
+  expect resized(plots, [allotment_of([], 6)]) == [allotment_of([(0, 3), (1, 3)])]
+}
+
+test "a first copy isn't planted, and nothing is cut, if it would raise a zone's count" {
+  allotments = [allotment_of([(0, 9)]), allotment_of([], 4)]
+  expect resized([plot_of(9, [frost])], allotments) == allotments
+}
+
+test "one rescue lets one first copy stay exposed, and only to the zone that it left" {
+  plots = [plot_of(9, [blight]), plot_of(12, [frost])]
+  (rescued, unplanted) = (allotment_of([(1, 3)], 3), allotment_of([], 3))
+  expect resized(plots, [unplanted, unplanted, rescued])
+    == [allotment_of([(1, 3)]), unplanted, allotment_of([(1, 3), (0, 3)])]
+}
+
 type MinCopy = Int where 1 <= it <= 4
 
 test "resizing gives the plan that the slow model does" (season: ShortSeason, min_copy: MinCopy) {
-  var plan = season.plan()
-  expected = one_by_one.resized(plan, min_copy)
-  copies(edit plan, min_copy)
-  expect plan.allotments == expected
+  nearest = season.plan()
+  var plan = copy nearest
+  copies(edit plan, nearest, min_copy)
+  expect plan.allotments == one_by_one.resized(nearest, min_copy)
 }
 
 test "what's kept between rescues is never stale" (season: ShortSeason, min_copy: MinCopy) {

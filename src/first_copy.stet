@@ -1,0 +1,34 @@
+// Chooses where a variety that the old plan left out plants its first copy.
+import ./exposure
+import ./headroom { Headroom }
+import ./plan { Plan, Planting }
+import ./rescue { Land }
+import ./survey { Positive, VarietyId }
+
+// Returns each first copy that a plot could make room for, in the order of the sheet of plots.
+pub fn choices(plan: Plan, land: Land, variety: VarietyId) -> List<Planting> {
+  tubers = Positive.of(min(plan.spare_seed(variety), land.min_copy)) else return []
+  var found = List<Planting>()
+  for plot, room in land.rooms {
+    if tubers <= room and plan.may_grow(variety, plot) { found.push(Planting { plot, tubers }) }
+  }
+
+  found
+}
+
+// Returns the most preferred choice that leaves the counts within the old plan's, once the variety
+// has made its rescues.
+pub fn best(plan: Plan, land: Land, headroom: Headroom, variety: VarietyId) -> Planting? {
+  plots = plan.survey.plots
+  var possible = choices(plan, land, variety)
+
+  // No rescue gets out of a zone that has all of these plots, so this saves forecasting each.
+  if not headroom.allows(exposure.threats(possible, plots)) { return none }
+
+  possible.sort_by(first => {
+    cut_from_others = max(first.tubers - plan.empty_places(first.plot), 0)
+    (plots[first.plot].zones.size, cut_from_others, first.plot)
+  })
+
+  possible.first_where(first => headroom.allows(land.forecast(plan, variety, first)))
+}
