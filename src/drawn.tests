@@ -91,3 +91,21 @@ pub fn ShortSeason.plan(self) -> Plan {
 
   Plan.checked(survey, full.suitable, allotments)
 }
+
+pub type CrowdedSeason { season: ShortSeason, is_left_out: [Bool; 7] }
+
+// Returns a plan that found no room at all for some varieties.
+pub fn CrowdedSeason.plan(self) -> Plan {
+  short = @season.plan()
+  var survey = copy short.survey, allotments = copy short.allotments
+  for id, is_left_out in @is_left_out {
+    if not is_left_out { continue }
+    for Planting { plot, tubers } in short.allotments[id].plantings {
+      survey.plots[plot].capacity -= tubers
+    }
+
+    allotments[id] = Allotment { plantings: [], reserved: survey.varieties[id].stock }
+  }
+
+  Plan.checked(survey, short.suitable, allotments)
+}

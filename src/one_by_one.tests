@@ -1,19 +1,22 @@
-// A slow model of resizing, written from the ticket. It tries every rescue, handles one tuber at a
-// time, and shares no code with the program.
+// A slow model of resizing, written from the tickets. It tries every rescue and first copy, handles
+// one tuber at a time, and shares no code with the program.
 import ./plan { Allotment, Plan, Planting }
 import ./survey { PlotId, Positive, VarietyId, ZoneId }
 
 type Model { start: read Plan, min_copy: Positive, allotments: List<Allotment> }
 
-pub fn resized(start: Plan, min_copy: Positive) -> List<Allotment> {
+// First copies keep the counts within those of `limit`, the old plan. With none, they go wherever
+// the ticket alone would put them.
+pub fn resized(start: Plan, min_copy: Positive, limit: Plan?) -> List<Allotment> {
   var model = Model { start, min_copy, allotments: start.allotments }
   loop {
     before = copy model.allotments
-    for id in 0..before.size {
-      while model.after_best_rescue(id) is some(after) { model.allotments = after }
-    }
-
+    for id in 0..before.size { model.rescue(id) }
     if model.allotments == before { break }
+  }
+
+  for id in 0..start.allotments.size {
+    if model.after_first_copy(id, limit) is some(after) { model.allotments = after }
   }
 
   var turns = List<(Int, VarietyId)>()
@@ -28,6 +31,52 @@ pub fn resized(start: Plan, min_copy: Positive) -> List<Allotment> {
   model.allotments
 }
 
+// Returns whether any zone wipes out more varieties than in the old plan, or more are exposed.
+pub fn raises_a_count(nearest: Plan, allotments: [Allotment]) -> Bool {
+  (before, after) = (exposures(nearest, nearest.allotments), exposures(nearest, allotments))
+  for zone in 0..nearest.survey.zones.size {
+    if after.count(zones => zones.has(zone)) > before.count(zones => zones.has(zone)) {
+      return true
+    }
+  }
+
+  after.count(zones => zones.size > 0) > before.count(zones => zones.size > 0)
+}
+
+// Returns the zones that each planted variety is exposed to.
+fn exposures(start: Plan, allotments: [Allotment]) -> List<Set<ZoneId>> {
+  model = Model { start, min_copy: 1, allotments }
+  var found = List<Set<ZoneId>>()
+  for id, allotment in allotments {
+    if not allotment.plantings.is_empty() { found.push(model.exposed_to(id)) }
+  }
+
+  found
+}
+
+fn Model.after_first_copy(self, id: VarietyId, limit: Plan?) -> List<Allotment>? {
+  if not @allotments[id].plantings.is_empty() or @spare(id) == 0 { return none }
+
+  tubers = min(@spare(id), @min_copy)
+  var outcomes = List<(List<Int>, List<Allotment>)>()
+  for to, plot in @start.survey.plots {
+    if not @may_grow(id, to) { continue }
+    var trial = copy self
+    trial.allotments[id].plantings.push(Planting { plot: to, tubers })
+    trial.allotments[id].reserved -= tubers
+    cut = trial.make_room(id, to) else continue
+    trial.rescue(id)
+    if limit is some(nearest) and raises_a_count(nearest, trial.allotments) { continue }
+    outcomes.push(([plot.zones.size, cut, to], trial.allotments))
+  }
+
+  outcomes.min_by(((preference, _)) => preference)?.1
+}
+
+fn Model.rescue(edit self, id: VarietyId) {
+  while @after_best_rescue(id) is some(after) { @allotments = after }
+}
+
 fn Model.after_best_rescue(self, id: VarietyId) -> List<Allotment>? {
   plantings = @allotments[id].plantings
   variety = @start.survey.varieties[id]
@@ -40,8 +89,8 @@ fn Model.after_best_rescue(self, id: VarietyId) -> List<Allotment>? {
   }
 
   var outcomes = List<(List<Int>, List<Allotment>)>()
-  for to, plot in @start.survey.plots {
-    if not variety.permitted.has(plot.community) or not @start.suitable[id].has(to) { continue }
+  for to in 0..@start.survey.plots.size {
+    if not @may_grow(id, to) { continue }
     if plantings.any(planting => planting.plot == to) { continue }
     for leaver in leavers {
       var trial = copy self
@@ -77,6 +126,11 @@ fn Model.send(edit self, id: VarietyId, leaver: Size?, to: PlotId) -> Int? {
     @allotments[id].reserved -= @min_copy
   }
 
+  @make_room(id, to)
+}
+
+// Cuts the other varieties in a plot until it's not overfilled.
+fn Model.make_room(edit self, id: VarietyId, to: PlotId) -> Int? {
   var cut = 0
   while @empty(to) < 0 {
     if not @cut_one((variety, plot) => variety != id and plot == to) { return none }
@@ -111,6 +165,11 @@ fn Model.plant_one(edit self, id: VarietyId) -> Bool {
   @allotments[id].plantings[index].tubers += 1
   @allotments[id].reserved -= 1
   true
+}
+
+fn Model.may_grow(self, id: VarietyId, plot: PlotId) -> Bool {
+  @start.survey.varieties[id].permitted.has(@start.survey.plots[plot].community)
+    and @start.suitable[id].has(plot)
 }
 
 fn Model.spare(self, id: VarietyId) -> Int {

@@ -1,4 +1,4 @@
-import ./drawn { ShortSeason }
+import ./drawn { CrowdedSeason, ShortSeason }
 import ./fixtures { allotment_of, blight, frost, hail, plan_of, plot_of }
 import ./one_by_one
 import ./plan { Allotment }
@@ -70,11 +70,36 @@ test "resizing gives the plan that the slow model does" (season: ShortSeason, mi
   nearest = season.plan()
   var plan = copy nearest
   copies(edit plan, nearest, min_copy)
-  expect plan.allotments == one_by_one.resized(nearest, min_copy)
+  expect plan.allotments == one_by_one.resized(nearest, min_copy, limit: nearest)
 }
 
 test "what's kept between rescues is never stale" (season: ShortSeason, min_copy: MinCopy) {
   var plan = season.plan(), land = Land.new(plan, min_copy)
   _ = take_turns(edit plan, edit land)
   expect land == Land.new(plan, min_copy)
+}
+
+test "first copies go where the slow model puts them" (season: CrowdedSeason, min_copy: MinCopy) {
+  nearest = season.plan()
+  exchanged = spread.across_zones(nearest)
+  var plan = copy exchanged
+  copies(edit plan, nearest, min_copy)
+  expect plan.allotments == one_by_one.resized(exchanged, min_copy, limit: nearest)
+
+  // The rule on the counts is kept, and changes only the plans that would have broken it.
+  unlimited = one_by_one.resized(exchanged, min_copy, limit: none)
+  expect not one_by_one.raises_a_count(nearest, plan.allotments)
+  expect plan.allotments == unlimited or one_by_one.raises_a_count(nearest, unlimited)
+}
+
+test "first copies leave nothing stale, and no rescue to make" (
+  season: CrowdedSeason,
+  min_copy: MinCopy,
+) {
+  nearest = season.plan()
+  var plan = copy nearest, land = Land.new(plan, min_copy)
+  while take_turns(edit plan, edit land) {}
+  plant_the_unplanted(edit plan, edit land, nearest)
+  expect land == Land.new(plan, min_copy)
+  expect not take_turns(edit plan, edit land)
 }
