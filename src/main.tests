@@ -1012,3 +1012,38 @@ test "without --resize, an unplanted variety gets no turn" with scenarios {
       """,
   )
 }
+
+test "a variety stays unplanted rather than raise a zone's count, and is told so" with scenarios {
+  season = Sheets {
+    varieties: "Puka,10,0,1,3600,4300,0,0\nYana,5,0,1,3600,4300,0,0",
+    plots: "Pampa,Amaru,3900,10,0,0",
+    permissions: "Puka,Amaru\nYana,Amaru",
+    zones: "Frost,Pampa",
+  }
+
+  expect_report(
+    season,
+    "--resize 3",
+    """
+      Varieties that one zone's loss would wipe out
+        Zone lost              Old plan  New plan
+        Frost                         1         1
+        (exposed to any zone)         1         1
+
+      Varieties still exposed
+        Puka  Frost          only one copy was asked for
+        Yana  (not planted)  planting it in Pampa would raise the number that one zone's loss would wipe out
+
+      Planting list for Amaru
+        Pampa: 10 of 10 tubers
+          Puka  10
+
+      Seed stock
+        Variety  Copies  Planted  Reserved  Stock
+        Puka     1 of 1       10         0     10
+        Yana     0 of 1        0         5      5
+
+      Tubers planted: 10 in the old plan, 10 in the new
+      """,
+  )
+}

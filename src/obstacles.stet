@@ -1,5 +1,6 @@
 // Says why a variety is still exposed, so that the growers know what to change.
 import ./cutting
+import ./first_copy
 import ./plan { Plan }
 import ./rescue { Land }
 import ./survey { PlotId, Positive, VarietyId, ZoneId }
@@ -14,6 +15,7 @@ pub type Obstacle =
   | no_room
   | other_zone(plot: Text)  // A copy would fit, but the search never trades one threat for another.
   | spare_seed(plot: Text)  // The old plan had no room for it, but the exchanges have left some.
+  | raises_count(plot: Text)  // A first copy would fit, but the old plan's counts are a limit.
 
 // What each obstacle tells the growers, about a copy outside the zone, or anywhere if there's none.
 // `min_copy` is given for a planted variety in a resized plan.
@@ -62,6 +64,8 @@ spec fn is_so(
     :spare_seed(name) => any at, plot in plots {
       plot.name == name and is_open(plan, id, at, zone) and fits_spare_seed(plan, id, at, min_copy)
     }
+
+    :raises_count(_) => false
   }
 }
 
@@ -111,7 +115,8 @@ spec fn is_current(land: Land?, plan: Plan) -> Bool {
   if land is some(resized) { resized.has_rooms_of(plan) } else { true }
 }
 
-pub fn why_unplanted(plan: Plan, id: VarietyId) -> Obstacle {
+// If the plan was resized, pass its Land.
+pub fn why_unplanted(plan: Plan, id: VarietyId, land: Land? = none) -> Obstacle {
   claim is_so(result, plan, id, none, none)
 
   // Nobody is sent to look for land when there's no seed to plant in it.
@@ -119,6 +124,10 @@ pub fn why_unplanted(plan: Plan, id: VarietyId) -> Obstacle {
 
   variety = plan.survey.varieties[id]
   if variety.stock == variety.reserve { return :no_seed }
+  if land is some(resized) and first_copy.choices(plan, resized, id).first() is some(first) {
+    return :raises_count(plan.survey.plots[first.plot].name)
+  }
+
   why_not_in(plan, id, none, none)
 }
 

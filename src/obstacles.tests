@@ -61,3 +61,17 @@ test "room for a rescue counts what cutting could free, and the first such plot 
   expect obstacle_when_resized(plots, [allotment_of([(0, 9), (1, 3)], 5)] + others)
     == :other_zone("Tight")
 }
+
+// The second variety is unplanted, and a copy needs 4 tubers.
+fn obstacle_to_first_copy(planted: Positive, seed: Size) -> Obstacle {
+  plan = plan_of([plot_of(7, [frost])], [allotment_of([(0, planted)]), allotment_of([], seed)])
+  why_unplanted(plan, 1, Land.new(plan, 4))
+}
+
+test "room isn't blamed when cutting could make enough for a first copy" {
+  expect obstacle_to_first_copy(planted: each(6, 7), seed: 3) == :raises_count("Pampa")
+  expect obstacle_to_first_copy(planted: 3, seed: 9) == :raises_count("Pampa")
+  expect obstacle_to_first_copy(planted: 7, seed: 4) == :no_room
+  expect obstacle_to_first_copy(planted: 6, seed: 4) == :spare_seed("Pampa")
+  expect obstacle_to_first_copy(planted: 6, seed: 0) == :no_seed
+}

@@ -70,7 +70,7 @@ fn still_exposed(plan: Plan, min_copy: Positive?) -> Text {
       rows.push([
         variety.name,
         "(not planted)",
-        explain(obstacles.why_unplanted(plan, id), "for it"),
+        explain(obstacles.why_unplanted(plan, id, land), "for it"),
       ])
     }
 
@@ -98,6 +98,8 @@ fn explain(obstacle: Obstacle, purpose: Str) -> Text {
     :no_room => "no room was found {purpose}"
     :other_zone(plot) => "moving a copy to {plot} would expose it to another zone"
     :spare_seed(plot) => "some of its spare seed would now fit in {plot}"
+    :raises_count(plot) =>
+      "planting it in {plot} would raise the number that one zone's loss would wipe out"
   }
 }
 
