@@ -155,7 +155,8 @@ def audit_lists(season, report, min_copy=None):
                 assert int(tubers) >= min(old_tubers, min_copy) if min_copy else int(tubers) == old_tubers, line
                 old[name][old_plot] = old_tubers
             else:
-                assert min_copy and int(tubers) >= min_copy, line
+                # Only a first copy may be smaller, and then it has all the seed.
+                assert min_copy and int(tubers) >= min(min_copy, variety.stock - variety.reserve), line
             loads[plot.plot] += int(tubers)
             assert loads[plot.plot] <= plot.capacity, line
     assert loads == stated_loads
@@ -242,7 +243,27 @@ def rooms(season, plan, min_copy):
     return room
 
 
-def audit_exposed(season, report, plan, min_copy):
+def plots_for_first_copy(season, name, room, min_copy):
+    variety = season.varieties[name]
+    tubers = min(variety.stock - variety.reserve, min_copy)
+    return [
+        plot.plot
+        for plot in season.plots.values()
+        if 0 < tubers <= room[plot.plot]
+        and (name, plot.community) in season.permissions
+        and variety.min_altitude <= plot.altitude <= variety.max_altitude
+    ]
+
+
+def plots_at_limit(season, old, new):
+    """Returns the plots where one more variety's lone copy would take a count above the old plan's."""
+    before, after = wiped_out(season, old), wiped_out(season, new)
+    is_total_at_limit = len(set().union(*after.values())) == len(set().union(*before.values()))
+    zones = [zone for zone in season.zones if is_total_at_limit or len(after[zone]) == len(before[zone])]
+    return {plot for zone in zones for plot in season.zones[zone]}
+
+
+def audit_exposed(season, report, old, plan, min_copy):
     """Returns the kinds of reason that were given."""
     rows = rows_under("Varieties still exposed", report)
     expected = [[name, zone] for zone, names in wiped_out(season, plan).items() for name in names]
@@ -250,10 +271,14 @@ def audit_exposed(season, report, plan, min_copy):
     assert sorted(row[:2] for row in rows) == sorted(expected)
 
     empty, room = rooms(season, plan, None), rooms(season, plan, min_copy)
+    at_limit = plots_at_limit(season, old, plan)
     kinds = set()
     for name, zone, reason in rows:
         if plan[name]:
             kind = audit_reason(season, name, plan[name], zone, room, reason, min_copy)
+        elif roomy := min_copy and plots_for_first_copy(season, name, room, min_copy):
+            expected = f"planting it in {roomy[0]} would raise the number that one zone's loss would wipe out"
+            kind = reason == expected and at_limit.issuperset(roomy) and "raises a count"
         else:
             kind = audit_reason(season, name, {}, None, empty, reason, None)
         assert kind, (name, zone, reason)
@@ -270,6 +295,12 @@ def audit_unzoned(season, report):
     return rows
 
 
+def exposes_no_survivor(season, old, new):
+    """A variety that was unplanted would have survived nothing."""
+    before, after = wiped_out(season, old), wiped_out(season, new)
+    return not any(old[name] for zone in season.zones for name in after[zone] - before[zone])
+
+
 def audit(season, min_copy=None):
     report = run(season, "--resize", str(min_copy)) if min_copy else run(season)
     old, new = audit_lists(season, report, min_copy)
@@ -277,15 +308,17 @@ def audit(season, min_copy=None):
     audit_stock(season, report, new)
 
     before, after = wiped_out(season, old), wiped_out(season, new)
-    assert all(after[zone] <= before[zone] for zone in season.zones)
+    assert exposes_no_survivor(season, old, new)
+    assert all(len(after[zone]) <= len(before[zone]) for zone in season.zones)
     _, *zone_rows, total_row = audit_unzoned(season, report)
     assert zone_rows == [[zone, str(len(before[zone])), str(len(after[zone]))] for zone in season.zones]
     exposed = [set().union(*losses.values()) for losses in (before, after)]
+    assert len(exposed[1]) <= len(exposed[0])
     assert total_row == ["(exposed to any zone)", *(str(len(names)) for names in exposed)]
     if min_copy:
         totals = [sum(sum(plantings.values()) for plantings in plan.values()) for plan in (old, new)]
         assert report.endswith("\n\nTubers planted: {} in the old plan, {} in the new\n".format(*totals))
-    return Findings(*exposed, audit_exposed(season, report, new, min_copy), new)
+    return Findings(*exposed, audit_exposed(season, report, old, new, min_copy), new)
 
 
 def audit_lost_output():

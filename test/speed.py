@@ -55,6 +55,10 @@ def main():
     seconds = cpu_seconds(full_size(room=0.5, has_drought=True), limit, ("--resize", "3"))
     print(f"with resizing, it took {seconds:.0f} s")
 
+    # Over a thousand varieties are left out, and the counts can't take them all.
+    seconds = cpu_seconds(full_size(room=0.3, has_drought=True), limit, ("--resize", "3"))
+    print(f"with first copies, it took {seconds:.0f} s")
+
 
 if __name__ == "__main__":
     main()
