@@ -26,6 +26,13 @@ pub spec fn exposed_count(plan: Plan) -> Int {
   plan.allotments.count(allotment => is_exposed(allotment.plantings, plan.survey.plots))
 }
 
+// No zone's loss wipes out more varieties than it did, and no more are exposed to any zone.
+pub spec fn raises_no_count(before: Plan, after: Plan) -> Bool {
+  exposed_count(after) <= exposed_count(before) and every zone: ZoneId {
+    wiped_out_count(after, zone) <= wiped_out_count(before, zone)
+  }
+}
+
 // The variety survives every zone that it did.
 pub spec fn is_no_worse(before: Allotment, after: Allotment, plots: [Plot]) -> Bool {
   every zone: ZoneId {

@@ -7,6 +7,11 @@ import ./survey { Positive, VarietyId }
 
 // Returns each first copy that a plot could make room for, in the order of the sheet of plots.
 pub fn choices(plan: Plan, land: Land, variety: VarietyId) -> List<Planting> {
+  claim every first in result {
+    first.plot < plan.survey.plots.size
+      and first.tubers == min(plan.spare_seed(variety), land.min_copy)
+  }
+
   tubers = Positive.of(min(plan.spare_seed(variety), land.min_copy)) else return []
   var found = List<Planting>()
   for plot, room in land.rooms {
@@ -19,6 +24,8 @@ pub fn choices(plan: Plan, land: Land, variety: VarietyId) -> List<Planting> {
 // Returns the most preferred choice that leaves the counts within the old plan's, once the variety
 // has made its rescues.
 pub fn best(plan: Plan, land: Land, headroom: Headroom, variety: VarietyId) -> Planting? {
+  claim if result is some(first) { first.tubers == min(plan.spare_seed(variety), land.min_copy) }
+
   plots = plan.survey.plots
   var possible = choices(plan, land, variety)
 

@@ -117,7 +117,7 @@ spec fn is_current(land: Land?, plan: Plan) -> Bool {
 
 // If the plan was resized, pass its Land.
 pub fn why_unplanted(plan: Plan, id: VarietyId, land: Land? = none) -> Obstacle {
-  claim is_so(result, plan, id, none, none)
+  claim result is :raises_count(_) or is_so(result, plan, id, none, none)
 
   // Nobody is sent to look for land when there's no seed to plant in it.
   claim (result is :no_seed) == is_so(:no_seed, plan, id, none, none)

@@ -87,6 +87,9 @@ fn Land.best_rescue_from(
   plan: Plan,
   variety: VarietyId,
 ) -> Rescue? {
+  proved require every planting in plantings { planting.plot < plan.survey.plots.size }
+  claim if result is some(rescue) { rescue.arrival().plot < plan.survey.plots.size }
+
   plots = plan.survey.plots
   threats = exposure.threats(plantings, plots)
   can_add = has_seed and plantings.size < plan.survey.varieties[variety].copies

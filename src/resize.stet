@@ -1,16 +1,14 @@
 // The stages that follow the exchanges when copies may change in size: rescues, first copies, and
 // then topping up. `min_copy` is the fewest tubers worth planting as a copy.
 import ./cutting { only_resizes }
-import ./exposure {
-  exposed_count, is_no_worse, is_saved, saves_a_variety, total_threats, wiped_out_count,
-}
+import ./exposure { is_no_worse, is_saved, raises_no_count, saves_a_variety, total_threats }
 import ./first_copy
 import ./headroom { Headroom }
 import ./leveling { Column }
 import ./plan { CopyId, Plan, Planting }
 import ./rescue { Land, Rescue }
 import ./spread
-import ./survey { PlotId, Positive, VarietyId, ZoneId }
+import ./survey { PlotId, Positive, Variety, VarietyId }
 
 // The variety loses no copy, and gains none beyond those asked for. No copy is cut below
 // `min_copy`, and no new one is smaller.
@@ -26,7 +24,7 @@ spec fn keeps_its_copies(
   }
 }
 
-pub spec fn harms_no_variety(before: Plan, after: Plan, min_copy: Positive) -> Bool {
+spec fn harms_no_variety(before: Plan, after: Plan, min_copy: Positive) -> Bool {
   identical(after.survey, before.survey)
     and identical(after.suitable, before.suitable)
     and (every id, allotment in after.allotments {
@@ -42,27 +40,63 @@ pub spec fn harms_no_variety(before: Plan, after: Plan, min_copy: Positive) -> B
     }
 }
 
+// The variety has no more copies than were asked for. None is smaller than `min_copy`, except a
+// first that has all of its seed.
+spec fn is_well_started(plantings: [Planting], variety: Variety, min_copy: Positive) -> Bool {
+  plantings.size <= variety.copies and every index, planting in plantings {
+    planting.tubers >= min_copy
+      or (index == 0 and planting.tubers >= variety.stock - variety.reserve)
+  }
+}
+
+// No planted variety is harmed. An unplanted one would survive nothing, so it may end up exposed.
+pub spec fn keeps_the_rules(before: Plan, after: Plan, min_copy: Positive) -> Bool {
+  identical(after.survey, before.survey)
+    and identical(after.suitable, before.suitable)
+    and every id, allotment in after.allotments {
+      (had, variety) = (before.allotments[id], before.survey.varieties[id])
+      if had.plantings.is_empty() {
+        is_well_started(allotment.plantings, variety, min_copy)
+      } else {
+        keeps_its_copies(had.plantings, allotment.plantings, variety.copies, min_copy)
+          and is_no_worse(had, allotment, before.survey.plots)
+      }
+    }
+}
+
 // `nearest` is the old plan, and `plan` is what the exchanges made of it.
 pub fn copies(edit plan: Plan, nearest: Plan, min_copy: Positive) {
   claim terminates
-  claim harms_no_variety(old plan, plan, min_copy)
+  claim keeps_the_rules(old plan, plan, min_copy)
 
-  // The number of varieties that one zone's loss would wipe out never rises.
-  claim every zone: ZoneId {
-    wiped_out_count(plan, zone) <= wiped_out_count(old plan, zone)
-  } by {
-    exposure.count_never_rises((old plan).allotments, plan.allotments, plan.survey.plots, zone)
+  // The number of varieties that one zone's loss would wipe out never rises above the old plan's.
+  claim if raises_no_count(nearest, old plan) { raises_no_count(nearest, plan) }
+
+  var land = Land.new(plan, min_copy)
+  rescue_all(edit plan, edit land)
+  proof exposure.no_count_rises(old plan, plan)
+  plant_the_unplanted(edit plan, edit land, nearest)
+
+  spec planted = plan
+  for variety in by_tubers_planted(plan) {
+    invariant harms_no_variety(planted, plan, min_copy)
+
+    spec before = plan
+    top_up(edit plan, variety, min_copy)
+    proof resizing_is_harmless(before, plan, min_copy)
   }
 
-  // Nor does the number that are exposed to any zone.
-  claim exposed_count(plan) <= exposed_count(old plan) by {
-    exposure.total_never_rises((old plan).allotments, plan.allotments, plan.survey.plots)
-  }
+  proof exposure.no_count_rises(planted, plan)
+}
+
+fn rescue_all(edit plan: Plan, edit land: Land) {
+  claim terminates
+  claim land.min_copy == old land.min_copy and harms_no_variety(old plan, plan, land.min_copy)
 
   // A copy that moves frees room for a variety that was stuck, so it takes several rounds.
-  var land = Land.new(plan, min_copy), is_improving = true
+  var is_improving = true
   while is_improving {
-    invariant land.min_copy == min_copy and harms_no_variety(old plan, plan, min_copy)
+    invariant land.min_copy == old land.min_copy and harms_no_variety(old plan, plan, land.min_copy)
 
     // Each rescue removes a threat and adds none, so this ends.
     decreases total_threats(plan.allotments, (old plan).survey.plots) + Int(is_improving)
@@ -72,13 +106,6 @@ pub fn copies(edit plan: Plan, nearest: Plan, min_copy: Positive) {
     if is_improving {
       proof exposure.threats_fall(before, plan)
     }
-  }
-
-  plant_the_unplanted(edit plan, edit land, nearest)
-  for variety in by_tubers_planted(plan) {
-    spec before = plan
-    top_up(edit plan, variety, min_copy)
-    proof resizing_is_harmless(before, plan, min_copy)
   }
 }
 
@@ -157,11 +184,20 @@ fn add_safely(edit plan: Plan, variety: VarietyId, plot: PlotId, min_copy: Posit
 // Gives each unplanted variety a turn, to plant a first copy and make its rescues. These turns only
 // use up room, so no other variety needs another.
 fn plant_the_unplanted(edit plan: Plan, edit land: Land, nearest: Plan) {
+  claim terminates
+  claim keeps_the_rules(old plan, plan, old land.min_copy)
+  claim if raises_no_count(nearest, old plan) { raises_no_count(nearest, plan) }
+
   var headroom = Headroom.new(nearest, plan)
   for variety in 0..plan.allotments.size {
+    invariant land.min_copy == old land.min_copy and keeps_the_rules(old plan, plan, land.min_copy)
+    invariant if raises_no_count(nearest, old plan) { headroom.is_left(nearest, plan) }
+
     if not plan.allotments[variety].plantings.is_empty() { continue }
     first = first_copy.best(plan, land, headroom, variety) else continue
+    spec before = plan
     plant_first(edit plan, edit land, variety, first)
+    proof exposure.counts_with_newcomer(before, plan, variety)
 
     // The forecast isn't proved, so `spend` checks where the variety really ended up.
     headroom.spend(exposure.threats(plan.allotments[variety].plantings, plan.survey.plots))
@@ -169,8 +205,17 @@ fn plant_the_unplanted(edit plan: Plan, edit land: Land, nearest: Plan) {
 }
 
 fn plant_first(edit plan: Plan, edit land: Land, variety: VarietyId, first: Planting) {
+  proved require variety < plan.allotments.size, plan.allotments[variety].plantings.is_empty()
+  proved require first.tubers == min(plan.spare_seed(variety), land.min_copy)
+  claim terminates
+  claim land.min_copy == old land.min_copy and keeps_the_rules(old plan, plan, land.min_copy)
+  claim every id, allotment in plan.allotments {
+    id == variety or is_no_worse((old plan).allotments[id], allotment, plan.survey.plots)
+  }
+
   Planting { plot, tubers } = first
   cutting.cut(edit plan, land.residents[plot], tubers - plan.empty_places(plot), land.min_copy)
+  proof resizing_is_harmless(old plan, plan, land.min_copy)
   plan.add_copy(variety, first)
   land.record(plan, variety, :add(first))
   _ = make_rescues(edit plan, edit land, variety)

@@ -98,7 +98,7 @@ test "first copies leave nothing stale, and no rescue to make" (
 ) {
   nearest = season.plan()
   var plan = copy nearest, land = Land.new(plan, min_copy)
-  while take_turns(edit plan, edit land) {}
+  rescue_all(edit plan, edit land)
   plant_the_unplanted(edit plan, edit land, nearest)
   expect land == Land.new(plan, min_copy)
   expect not take_turns(edit plan, edit land)
