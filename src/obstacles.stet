@@ -18,7 +18,7 @@ pub type Obstacle =
   | raises_count(plot: Text)  // A first copy would fit, but the old plan's counts are a limit.
 
 // What each obstacle tells the growers, about a copy outside the zone, or anywhere if there's none.
-// `min_copy` is given for a planted variety in a resized plan.
+// `min_copy` is given in a resized plan, for a planted variety and for `raises_count`.
 spec fn is_so(
   obstacle: Obstacle,
   plan: Plan,
@@ -65,7 +65,12 @@ spec fn is_so(
       plot.name == name and is_open(plan, id, at, zone) and fits_spare_seed(plan, id, at, min_copy)
     }
 
-    :raises_count(_) => false
+    // That a copy there would raise a count isn't proved. It's so if the variety had its turn.
+    :raises_count(name) => min_copy is some(tubers) and any at, plot in plots {
+      plot.name == name
+        and first_copy.has_room(plan, id, at, tubers)
+        and every earlier in 0..at { not first_copy.has_room(plan, id, earlier, tubers) }
+    }
   }
 }
 
@@ -117,7 +122,14 @@ spec fn is_current(land: Land?, plan: Plan) -> Bool {
 
 // If the plan was resized, pass its Land.
 pub fn why_unplanted(plan: Plan, id: VarietyId, land: Land? = none) -> Obstacle {
-  claim result is :raises_count(_) or is_so(result, plan, id, none, none)
+  proved require is_current(land, plan)
+  spec min_copy = land?.min_copy
+  claim is_so(result, plan, id, none, if result is :raises_count(_) { min_copy } else { none })
+
+  // Land isn't blamed if cutting could make room for a first copy.
+  claim if min_copy is some(tubers) and result is not :raises_count(_) {
+    every at in 0..plan.survey.plots.size { not first_copy.has_room(plan, id, at, tubers) }
+  }
 
   // Nobody is sent to look for land when there's no seed to plant in it.
   claim (result is :no_seed) == is_so(:no_seed, plan, id, none, none)
@@ -159,7 +171,7 @@ fn why_not_in(plan: Plan, id: VarietyId, zone: ZoneId?, land: Land?) -> Obstacle
   proved require id < plan.allotments.size, is_current(land, plan)
   spec min_copy = land?.min_copy
   claim is_so(result, plan, id, zone, min_copy)
-  claim result is not :no_seed | :one_tuber | :one_copy_asked | :too_little_seed
+  claim result is not :no_seed | :one_tuber | :one_copy_asked | :too_little_seed | :raises_count(_)
 
   offers_spare_seed = land is none and plan.spare_seed(id) > 0
   var to_ask = Set<Text>(), is_any_permitted = false, roomy: PlotId? = none
