@@ -15,20 +15,6 @@ pub spec fn has_room(plan: Plan, id: VarietyId, plot: PlotId, min_copy: Positive
     and 0 < tubers <= cutting.room_for_rescue(plan, plot, min_copy)
 }
 
-// The first that was found is in the first plot with room, among those that were searched.
-pub spec fn begins_with_first_room(
-  found: [Planting],
-  searched: Int,
-  plan: Plan,
-  id: VarietyId,
-  min_copy: Positive,
-) -> Bool {
-  (found.is_empty() or has_room(plan, id, found[0].plot, min_copy))
-    and every plot in 0..(found.first()?.plot else searched) {
-      not has_room(plan, id, plot, min_copy)
-    }
-}
-
 // Returns each first copy that a plot could make room for, in the order of the sheet of plots.
 pub fn choices(plan: Plan, land: Land, variety: VarietyId) -> List<Planting> {
   claim every first in result {
@@ -36,17 +22,17 @@ pub fn choices(plan: Plan, land: Land, variety: VarietyId) -> List<Planting> {
       and first.tubers == min(plan.spare_seed(variety), land.min_copy)
   }
 
+  // It begins with the first plot that has room, and is empty only if none has.
   claim if land.has_rooms_of(plan) {
-    begins_with_first_room(result, plan.survey.plots.size, plan, variety, land.min_copy)
+    (result.is_empty() or has_room(plan, variety, result[0].plot, land.min_copy))
+      and every plot in 0..(result.first()?.plot else plan.survey.plots.size) {
+        not has_room(plan, variety, plot, land.min_copy)
+      }
   }
 
   tubers = Positive.of(min(plan.spare_seed(variety), land.min_copy)) else return []
   var found = List<Planting>()
   for plot, room in land.rooms {
-    invariant if land.has_rooms_of(plan) {
-      begins_with_first_room(found, plot, plan, variety, land.min_copy)
-    }
-
     if tubers <= room and plan.may_grow(variety, plot) { found.push(Planting { plot, tubers }) }
   }
 

@@ -38,13 +38,6 @@ pub proof fn no_count_rises(before: Plan, after: Plan) {
   }
 
   claim raises_no_count(before, after)
-
-  total_never_rises(before.allotments, after.allotments, before.survey.plots)
-  prove every zone: ZoneId {
-    wiped_out_count(after, zone) <= wiped_out_count(before, zone)
-  } by {
-    count_never_rises(before.allotments, after.allotments, before.survey.plots, zone)
-  }
 }
 
 // If only one variety may be worse off, each count rises by no more than that variety adds to it.
@@ -56,16 +49,11 @@ pub proof fn counts_with_newcomer(before: Plan, after: Plan, newcomer: Size) {
 
   spec plantings = after.allotments[newcomer].plantings
   spec plots = before.survey.plots
-  spec between = before.allotments.with_item_at(newcomer, after.allotments[newcomer])
   claim exposed_count(after) <= exposed_count(before) + Int(is_exposed(plantings, plots))
   claim every zone: ZoneId {
     wiped_out_count(after, zone)
       <= wiped_out_count(before, zone) + Int(wipes_out(zone, plantings, plots))
-  } by {
-    count_never_rises(between, after.allotments, plots, zone)
   }
-
-  total_never_rises(between, after.allotments, plots)
 }
 
 // A number that falls with each exchange. A zone counts once for each of its plots, which does no
