@@ -30,8 +30,9 @@ Whole plantings can't move if no plot has room for them. So there's an option to
 
     tmp/main example --resize N
 
-Two stages then follow the exchanges, and NOTES.md has their rules in full.
+Three stages then follow the exchanges, and NOTES.md has their rules in full.
 - **Rescues.** An exposed variety adds a copy of N tubers outside the zone, if it has fewer than were asked for, or moves one there and cuts it to N. Other copies are cut to raise the seed or the room, but never below N.
+- **First copies.** A variety that the old plan left out plants N tubers, or all its spare seed if that's less, and gets the room as a rescue does. It prefers the plot in the fewest zones, and then makes its own rescues. One that stays exposed adds to the counts in the first table, and those may never rise above the old plan's. If every plot with room would raise one, the variety stays unplanted, and the report says so.
 - **Topping up.** Each variety plants its spare seed, which is what's unplanted beyond the reserve that was asked for, in its smallest copies whose plots have empty places.
 
 The lists mark a resized copy as in "(old plan: 50 in Qocha Pata)", and an added one as "(new copy)". The report ends with the tubers planted in each plan. The new plan may plant fewer, since cut tubers can't always be planted again.
@@ -51,23 +52,25 @@ Altitudes are whole meters, and positions are decimal degrees.
 Check the zones in the report's first table, since a mistyped name makes a new zone, and can hide an exposed variety. The report warns of names that differ only in accents, spaces or punctuation, but not of a wrong letter.
 
 ## What's proved, checked and tested
-**Checked on every run.** Python is trusted to say which altitudes are suitable. Its plan is checked against the first three rules below, and each exchange is checked on the plots and varieties that it touches. An exchange also has to get a variety out of a zone, and each other planting that it moves has to have no room to stay. Each cut, rescue and top-up is checked as it's made too, against the rules below, and a rescue has to get its variety out of a zone. If a check fails, the program stops and prints no plan.
+**Checked on every run.** Python is trusted to say which altitudes are suitable. Its plan is checked against the first three rules below, and each exchange is checked on the plots and varieties that it touches. An exchange also has to get a variety out of a zone, and each other planting that it moves has to have no room to stay. Each cut, rescue, first copy and top-up is checked as it's made too, against the rules below. A rescue has to get its variety out of a zone, and a newly planted variety has to leave the counts within the old plan's. If a check fails, the program stops and prints no plan.
 
 **Proved.** Those checks are enough, for every input. In any plan that reaches the report:
 - No variety goes to a community without its guardians' permission, or to a plot that the old module finds unsuitable.
 - Each variety's planted and reserved tubers add up exactly to its stock, and at least the reserve that was asked for is held back.
 - No plot is overfilled.
-- No zone's loss wipes out a variety in the new plan that would have survived it in the old. So the number that each zone wipes out never rises, and nor does the total exposed to any zone. All those numbers are counted correctly, and the total counts each variety once.
+- No zone's loss wipes out a variety in the new plan that was planted in the old, and would have survived it there.
+- The number that each zone wipes out never rises from the old plan to the new, even with newly planted varieties, and nor does the total exposed to any zone. All those numbers are counted correctly, and the total counts each variety once.
 - Each of a variety's copies is in a different plot.
 - Without `--resize`, each variety has the same reserve in both plans, and copies of the same sizes. The new plan is the same as the old unless it saves some variety from some zone.
-- Resizing never costs a variety a copy, or adds one beyond those that were asked for. It cuts no copy below N, adds none that's smaller, and exposes no variety to a zone that it would have survived without resizing.
+- Resizing never costs a variety a copy, or adds one beyond those that were asked for. It cuts no copy below N, and adds none that's smaller, except a first copy that has all of its variety's spare seed. It exposes no planted variety to a zone that it would have survived without resizing.
 - The reason that's chosen for an exposed variety is true of the plan:
   - "Needs permission" names just the communities with a suitable plot outside the zone, and none is permitted already. Their plots may be full or too small, so permission may not be enough.
-  - "No room" means that there are permitted, suitable plots outside the zone, and none has room for a whole copy or for any spare seed. Part of a copy might fit. For a planted variety in a resized plan, it means that none has room for N tubers, or for a smaller copy that could move, even counting what cutting could free.
+  - "No room" means that there are permitted, suitable plots outside the zone, and none has room for a whole copy or for any spare seed. Part of a copy might fit. For a planted variety in a resized plan, it means that none has room for N tubers, or for a smaller copy that could move, even counting what cutting could free. For an unplanted one, it also means that cutting couldn't make room for a first copy.
+  - "Planting it would raise the number" names the first permitted, suitable plot that could make room for a first copy, and is given whenever there is one. That a copy there would raise a count is only tested.
   - "Too little seed" means that the variety has one copy, and that its spare seed and cutting that copy can't raise N tubers.
-  - A plot that's named is permitted, suitable, outside the zone and has the room. "Moving a copy" names the first such plot. That the move would expose it to another zone is only tested.
+  - Any other plot that's named is permitted, suitable, outside the zone and has the room. "Moving a copy" names the first such plot. That the move would expose it to another zone is only tested.
 
-It's also proved that the search and the resizing always end, with a plan or at a failed check, though not how soon. That either saves any variety is only tested.
+It's also proved that the search and the resizing always end, with a plan or at a failed check, though not how soon. That either saves or plants any variety is only tested.
 
 The proofs begin with the sheets as they were read and with Python's answers, and stop before the report is put into words.
 
@@ -75,8 +78,8 @@ The proofs begin with the sheets as they were read and with Python's answers, an
 - Reading the sheets. Drawn sheets, with rows and columns in any order and look-alike names in any case, spacing, style of punctuation and form of accent, have to be read as they were meant. The warning about zones has to name just those that look alike.
 - The Python module, and passing data to it and back. The old plan in the report has to be the one that the module gives when it's called directly.
 - Printing. test/seasons.py audits the report's counts, exposed varieties, reasons, lists and stock against the sheets, for up to 4,000 varieties in 600 plots. test/resized.py does the same with `--resize`, for up to 1,300 varieties, and audits the marks on copies and the tubers planted.
-- Speed. With up to 40 tubers of each variety, a season of that size takes 4 to 15 seconds and up to 270 MB. With up to 400 and full plots it can take half a minute, and with thousands, many minutes. test/speed.py and slow/shapes.py limit the time for the first two. Resizing added under a second to seasons of that size, even with 10^15 tubers of a variety. It added 13 seconds to one that was built to need 300 rounds of rescues.
+- Speed. With up to 40 tubers of each variety, a season of that size takes 4 to 15 seconds and up to 270 MB. With up to 400 and full plots it can take half a minute, and with thousands, many minutes. test/speed.py and slow/shapes.py limit the time for the first two. Resizing added under a second to seasons of that size, even with 10^15 tubers of a variety. It added 13 seconds to one that was built to need 300 rounds of rescues, and 25 to one whose zones were laid out so that 1,500 unplanted varieties try every plot in vain.
 - That a good old plan, the search's exchanges and the steps of resizing pass the checks.
-- Which rescues are made, which copies are cut and by how much, and topping up. On drawn seasons, the plan has to be the same as that of a slow model, which tries every rescue and handles one tuber at a time.
+- Which rescues are made, which varieties get a first copy and where, which copies are cut and by how much, and topping up. On drawn seasons, the plan has to be the same as that of a slow model, which tries every rescue and first copy, and handles one tuber at a time. The limit on the counts has to change only the plans that would have raised one.
 - That the smallest variety does as well as if no other could move, and that lone copies get only the room that's left.
 - That an exchange needs all of its moves, and that no single move or swap is left that would help without harming a variety. Both are tried on drawn seasons, with three communities and up to four copies of unequal sizes. The search can miss a longer exchange, so the new plan isn't always the best possible.
