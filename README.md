@@ -66,7 +66,7 @@ Check the zones in the report's first table, since a mistyped name makes a new z
 - The reason that's chosen for an exposed variety is true of the plan:
   - "Needs permission" names just the communities with a suitable plot outside the zone, and none is permitted already. Their plots may be full or too small, so permission may not be enough.
   - "No room" means that there are permitted, suitable plots outside the zone, and none has room for a whole copy or for any spare seed. Part of a copy might fit. For a planted variety in a resized plan, it means that none has room for N tubers, or for a smaller copy that could move, even counting what cutting could free. For an unplanted one, it also means that cutting couldn't make room for a first copy.
-  - "Planting it would raise the number" names the first permitted, suitable plot that could make room for a first copy, and is given whenever there is one. That a copy there would raise a count is only tested.
+  - "Planting it would raise the number" names the first permitted, suitable plot that could make room for a first copy, and with `--resize` is given whenever there is one. That a copy there would raise a count is only tested.
   - "Too little seed" means that the variety has one copy, and that its spare seed and cutting that copy can't raise N tubers.
   - Any other plot that's named is permitted, suitable, outside the zone and has the room. "Moving a copy" names the first such plot. That the move would expose it to another zone is only tested.
 
