@@ -52,27 +52,30 @@ Altitudes are whole meters, and positions are decimal degrees.
 Check the zones in the report's first table, since a mistyped name makes a new zone, and can hide an exposed variety. The report warns of names that differ only in accents, spaces or punctuation, but not of a wrong letter.
 
 ## What's proved, checked and tested
-**Checked on every run.** Python is trusted to say which altitudes are suitable. Its plan is checked against the first three rules below, and each exchange is checked on the plots and varieties that it touches. An exchange also has to get a variety out of a zone, and each other planting that it moves has to have no room to stay. Each cut, rescue, first copy and top-up is checked as it's made too, against the rules below. A rescue has to get its variety out of a zone, and a newly planted variety has to leave the counts within the old plan's. If a check fails, the program stops and prints no plan.
+**Checked on every run.** Python is trusted to say which altitudes are suitable. Its plan is checked against the first four rules below. Every change to that plan is then checked as it's made: each exchange, cut, rescue, first copy and top-up. An exchange or a rescue also has to get a variety out of a zone, and an exchange may move other plantings only to make room. If a check fails, the program stops and prints no plan.
 
 **Proved.** Those checks are enough, for every input. In any plan that reaches the report:
 - No variety goes to a community without its guardians' permission, or to a plot that the old module finds unsuitable.
 - Each variety's planted and reserved tubers add up exactly to its stock, and at least the reserve that was asked for is held back.
 - No plot is overfilled.
-- No zone's loss wipes out a variety in the new plan that was planted in the old, and would have survived it there.
-- The number that each zone wipes out never rises from the old plan to the new, even with newly planted varieties, and nor does the total exposed to any zone. All those numbers are counted correctly, and the total counts each variety once.
 - Each of a variety's copies is in a different plot.
+- A variety that the old plan planted survives every zone's loss that it would have survived there.
+- The number that each zone wipes out never rises from the old plan to the new, and nor does the total exposed to any zone. Those numbers are counted correctly. They include newly planted varieties and leave out unplanted ones, and the total counts each variety once.
 - Without `--resize`, each variety has the same reserve in both plans, and copies of the same sizes. The new plan is the same as the old unless it saves some variety from some zone.
 - Resizing never costs a variety a copy, or adds one beyond those that were asked for. It cuts no copy below N, and adds none that's smaller, except a first copy that has all of its variety's spare seed. It exposes no planted variety to a zone that it would have survived without resizing.
-- The reason that's chosen for an exposed variety is true of the plan:
-  - "Needs permission" names just the communities with a suitable plot outside the zone, and none is permitted already. Their plots may be full or too small, so permission may not be enough.
-  - "No room" means that there are permitted, suitable plots outside the zone, and none has room for a whole copy or for any spare seed. Part of a copy might fit. For a planted variety in a resized plan, it means that none has room for N tubers, or for a smaller copy that could move, even counting what cutting could free. For an unplanted one, it also means that cutting couldn't make room for a first copy.
-  - "Planting it would raise the number" names the first permitted, suitable plot that could make room for a first copy, and with `--resize` is given whenever there is one. That a copy there would raise a count is only tested.
-  - "Too little seed" means that the variety has one copy, and that its spare seed and cutting that copy can't raise N tubers.
-  - Any other plot that's named is permitted, suitable, outside the zone and has the room. "Moving a copy" names the first such plot. That the move would expose it to another zone is only tested.
 
-It's also proved that the search and the resizing always end, with a plan or at a failed check, though not how soon. That either saves or plants any variety is only tested.
+It's also proved what each reason for an exposed variety means. Here a *usable* plot is one that's permitted, suitable and, if the variety is planted, outside the zone.
+- "Needs permission": no plot is usable, and the communities named are just those whose permission would make one so. Their plots may be full or too small.
+- "No room": there are usable plots, but none has room for a whole copy or for any spare seed. Moving other plantings might still make room. With `--resize`, it means that even cutting couldn't make room for a new or moved copy.
+- "Moving a copy": the plot named is the first usable one with room for a copy. That the move would expose the variety to another zone is only tested.
+- "Some of its spare seed would now fit": the plot named is usable, and has an empty place. It may have only one.
+- "Too little seed": the variety has one copy, and its spare seed and cutting that copy can't raise N tubers.
+- "Planting it would raise the number": the plot named is the first usable one that could make room for a first copy. With `--resize`, an unplanted variety gets this reason whenever there's such a plot. That a copy there would raise a count is only tested.
+- The reasons about no seed, one tuber, one copy and altitude mean what they say. A plot of capacity 0 counts as no plot.
 
-The proofs begin with the sheets as they were read and with Python's answers, and stop before the report is put into words.
+The search and the resizing are proved to end, with a plan or at a failed check, though not how soon. That they save or plant any variety is only tested.
+
+The proofs begin with the sheets and N as they were read, and with Python's answers. So a zone that's mistyped or missing a plot can still hide an exposed variety. They don't cover putting the report together: that it lists every exposed variety, with the reason that's meant for it, and prints the plan faithfully is only tested.
 
 **Only tested.**
 - Reading the sheets. Drawn sheets, with rows and columns in any order and look-alike names in any case, spacing, style of punctuation and form of accent, have to be read as they were meant. The warning about zones has to name just those that look alike.
