@@ -50,6 +50,20 @@ test "a stray space or an invisible character doesn't split a zone" with scenari
   })
 }
 
+test "a zone that's typed two ways still exposes its varieties" with scenarios {
+  (first, second) = each(("Zona Nº 1", "Zona N° 1"), ("Q'asa", "Q\u{a78c}asa"))
+  with_example(() => {
+    zones = read_file("zones.csv") else panic("the example has zones")
+    typed_once = zones.replace("Plateau frost", first)
+    write_file("zones.csv", typed_once)
+    expected = run_command(".")
+    expect expected.stdout.lines()[2].words().list().last_items(2) == ["3", "2"]
+
+    write_file("zones.csv", typed_once.replace("{first},Qocha Pata", "{second},Qocha Pata"))
+    expect run_command(".") == expected
+  })
+}
+
 test "zones whose names differ only by an accent are pointed out" with scenarios {
   with_example(() => {
     expect report_with_frost_as("Platéau frost").contains(
@@ -1044,6 +1058,115 @@ test "a variety stays unplanted rather than raise a zone's count, and is told so
         Yana     0 of 1        0         5      5
 
       Tubers planted: 10 in the old plan, 10 in the new
+      """,
+  )
+}
+
+test "every style of apostrophe names one zone, or one plot" with scenarios {
+  season = Sheets {
+    varieties: """
+      Puka,14,0,7,3600,4300,-13.4,-71.8
+      """,
+    plots: """
+      Hatun Pampa,Amaru,3900,50,-13.41,-71.8
+      Qocha Pata,Amaru,3900,50,-13.42,-71.8
+      Wayq'o,Amaru,3900,50,-13.43,-71.8
+      P4,Amaru,3900,50,-13.44,-71.8
+      P5,Amaru,3900,50,-13.45,-71.8
+      P6,Amaru,3900,50,-13.46,-71.8
+      P7,Amaru,3900,50,-13.47,-71.8
+      """,
+    permissions: """
+      Puka,Amaru
+      """,
+    zones: """
+      Q'asa,Hatun Pampa
+      Qꞌasa,P4
+      Qʹasa,P5
+      Qʽasa,P6
+      Qˈasa,P7
+      Qʻasa,Qocha Pata
+      Q′asa,Wayqʻo
+      """,
+  }
+
+  expect_report(
+    season,
+    "",
+    """
+      Varieties that one zone's loss would wipe out
+        Zone lost              Old plan  New plan
+        Q'asa                         1         1
+        (exposed to any zone)         1         1
+
+      Varieties still exposed
+        Puka  Q'asa  there's no plot at the right altitude for a safe copy
+
+      Planting list for Amaru
+        Hatun Pampa: 2 of 50 tubers
+          Puka  2
+        Qocha Pata: 2 of 50 tubers
+          Puka  2
+        Wayq'o: 2 of 50 tubers
+          Puka  2
+        P4: 2 of 50 tubers
+          Puka  2
+        P5: 2 of 50 tubers
+          Puka  2
+        P6: 2 of 50 tubers
+          Puka  2
+        P7: 2 of 50 tubers
+          Puka  2
+
+      Seed stock
+        Variety  Copies  Planted  Reserved  Stock
+        Puka     7 of 7       14         0     14
+      """,
+  )
+}
+
+test "º and ° name one zone, which prints as it was first typed" with scenarios {
+  season = Sheets {
+    varieties: """
+      Puka,8,0,2,3600,4300,-13.4,-71.8
+      """,
+    plots: """
+      P1,Amaru,3900,50,-13.41,-71.8
+      P2,Amaru,3900,50,-13.42,-71.8
+      P3,Amaru,3900,50,-13.43,-71.8
+      """,
+    permissions: """
+      Puka,Amaru
+      """,
+    zones: """
+      Zona Nº 1,P1
+      Zona N° 1,P2
+      Zona Nº 2,P3
+      """,
+  }
+
+  expect_report(
+    season,
+    "",
+    """
+      Varieties that one zone's loss would wipe out
+        Zone lost              Old plan  New plan
+        Zona Nº 1                     1         0
+        Zona Nº 2                     0         0
+        (exposed to any zone)         1         0
+
+      No variety is still exposed.
+
+      Planting list for Amaru
+        P1: 4 of 50 tubers
+          Puka  4
+        P2: 0 of 50 tubers
+        P3: 4 of 50 tubers
+          Puka  4  (old plan: P2)
+
+      Seed stock
+        Variety  Copies  Planted  Reserved  Stock
+        Puka     2 of 2        8         0      8
       """,
   )
 }
