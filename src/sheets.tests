@@ -129,12 +129,15 @@ const spellings: List<List<Text>> = [
   ["Río, \"alto\"", "RI\u{301}O, \"ALTO\"", "río, \"Alto\""],
   ["T'anta - Pata", "t'anta - pata"],
   ["Tanta - Pata", "TANTA - PATA"],
+  ["Pampa N° 1", "pampa n° 1"],
+  ["Pampa No 1", "PAMPA NO 1"],
 ]
 
 // What a keyboard, a paste or a spreadsheet's autocorrect may put in place of a character.
 table stand_ins(c: Char) -> List<Text> {
   ' '  => [" ", "  ", "\u{a0}", " \u{a0}", "\u{2009}"]
-  '\'' => ["'", "’", "‘", "ʼ", "´", "`"]
+  '\'' => ["'", "’", "‘", "ʼ", "´", "`", "\u{a78c}", "\u{2b9}", "\u{2bb}", "\u{2bd}", "\u{2c8}", "\u{2032}"]
+  '°'  => ["°", "º"]
   '"'  => ["\"", "“", "”"]
   '-'  => ["-", "\u{2010}", "\u{2011}", "–", "—"]
   else => []

@@ -20,6 +20,8 @@ Plot = namedtuple("Plot", "plot community altitude capacity latitude longitude")
 Season = namedtuple("Season", "varieties plots permissions zones")
 Findings = namedtuple("Findings", "exposed_before exposed_after kinds_of_reason plan")
 
+APOSTROPHES = "'‘’ʼ´`\ua78c\u02b9\u02bb\u02bd\u02c8\u2032"
+
 
 def invent(seed, variety_count, plot_count, community_count, room):
     """`room` is roughly the plots' capacity as a multiple of the seed to plant."""
@@ -27,7 +29,7 @@ def invent(seed, variety_count, plot_count, community_count, room):
     villages = {f"Paru Paru {n}": (rng.uniform(-14, -13), rng.uniform(-72, -71)) for n in range(community_count)}
     season = Season({}, {}, set(), {})
     for n in range(plot_count):
-        name, community = f"Wayq'o {n}", f"Paru Paru {n % community_count}"
+        name, community = f"Wayq'o Nº {n}", f"Paru Paru {n % community_count}"
         latitude, longitude = (degrees + rng.uniform(-0.03, 0.03) for degrees in villages[community])
         capacity = int(rng.uniform(0.5, 1.5) * room * 20 * variety_count / plot_count)
         altitude = rng.randrange(3500, 4500, 50)
@@ -61,7 +63,8 @@ def invent_odd(seed):
 
 
 def retyped(rng, name):
-    """Returns the name in another case, with other spaces around it, or with its accents typed apart."""
+    """Returns the name in another case, with other signs or spaces, or with its accents typed apart."""
+    name = name.replace("'", rng.choice(APOSTROPHES)).replace("º", rng.choice("º°"))
     cased = rng.choice([name, name.upper(), name.lower()])
     return rng.choice(["", " "]) + unicodedata.normalize(rng.choice(["NFC", "NFD"]), cased) + rng.choice(["", "  "])
 
