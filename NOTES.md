@@ -30,8 +30,9 @@ Rules 1, 3, 5 and 7 cover first copies too, and the cuts that make room for them
 - The exchanges run until nothing helps, with no time limit.
 - An exposed variety is given one reason for each zone, the first of these that applies: no seed or one tuber, one copy asked for, too little seed for a second copy (only with `--resize`), room for its spare seed, room that only a trade of one zone for another could use, no room in the permitted plots, no permission, no plot at the right altitude. A plot of capacity 0 is ignored. Each variety is looked at alone, so two may be pointed to the same room.
 - "Needs permission" names communities whose plots are full or too small too.
-- No sheet lists the zones. Those whose names differ only in accents, spaces or punctuation get a warning, and are still tested apart. A mistyped community in plots.csv gets a planting list of its own, and none of the other's permissions.
-- Names match whatever their case, surrounding or repeated spaces, invisible characters, style of apostrophe, quote or dash, or way of typing an accent. No two plots may share a name, even in different communities.
+- No sheet lists the zones, and the owner has settled that none will. Those whose names differ only in accents, spaces or punctuation get a warning, and are still tested apart. A mistyped community in plots.csv gets a planting list of its own, and none of the other's permissions.
+- Names that match, as README.md describes, give the same plan and counts however each row types them. No two varieties may share a name, and nor may two plots, even in different communities.
+- A name with a control character or a direction mark, such as U+200E, is refused, though other invisible characters are ignored.
 - An unknown column is refused, and so is a row that names an unknown variety, an unknown plot or a community with no plot. A repeated row of permissions or zones is ignored.
 
 ## Rules of resizing

@@ -49,7 +49,19 @@ The folder has four CSV files, in UTF-8. Those in example/ are invented. Any she
 
 Altitudes are whole meters, and positions are decimal degrees.
 
-Check the zones in the report's first table, since a mistyped name makes a new zone, and can hide an exposed variety. The report warns of names that differ only in accents, spaces or punctuation, but not of a wrong letter.
+### Names
+Names match whatever their case, their surrounding or repeated spaces, their invisible characters or their way of typing an accent. The signs in each row below match too. A name prints as it's typed in the first row that lists it.
+
+| Sign | May be typed as |
+|-|-|
+| Apostrophe | `'` `‘` `’` `´` `` ` ``, U+02B9, U+02BB, U+02BC, U+02BD, U+02C8, U+2032, and U+A78C or its capital |
+| Quote | `"` `“` `”` |
+| Dash | `-`, and U+2010 to U+2015 |
+| Degree | `°` `º` |
+
+Matching stops there, and a name with a direction mark is refused. A zone that's typed in any other way becomes a new zone, and can hide an exposed variety, so check the zones in the report's first table.
+- The report warns of zones that differ only in accents, spaces or punctuation, such as `Q'asa` and `Qasa`, `"Alto"` and `«Alto»`, or a dash and a minus sign.
+- It doesn't warn of a different letter, even one that looks the same, such as a Cyrillic `а`. That includes `Nº` against `No` or `№`, and other signs that Unicode counts as letters, such as `ª` and `ʾ` (U+02BE).
 
 ## What's proved, checked and tested
 **Checked on every run.** Python is trusted to say which altitudes are suitable. Its plan is checked against the first four rules below. Every change to that plan is then checked as it's made: each exchange, cut, rescue, first copy and top-up. An exchange or a rescue also has to get a variety out of a zone, and an exchange may move other plantings only to make room. If a check fails, the program stops and prints no plan.

@@ -3,14 +3,20 @@ import text_search
 import unicode
 
 // Two names are the same if they have the same key. It ignores case, invisible characters, the
-// width of a space, the style of an apostrophe, a quote or a dash, and how an accent was typed.
+// width of a space, the signs that `plain_form` lists, and how an accent was typed.
 pub fn key(name: Str) -> Text {
-  var plain = ""
+  var visible = ""
   for c in name.chars {
-    if not unicode.is_default_ignorable(c) { plain.push_char(plain_form(c)) }
+    if not unicode.is_default_ignorable(c) { visible.push_char(c) }
   }
 
-  unicode.name_key(unicode.words(plain).join(" "))
+  // The signs come last, since some have a capital, or are another character's normal form.
+  var plain = ""
+  for c in unicode.name_key(unicode.words(visible).join(" ")).chars {
+    plain.push_char(plain_form(c))
+  }
+
+  plain
 }
 
 // Returns a name's bare letters and digits. Names with the same outline may be one name mistyped,
@@ -24,10 +30,12 @@ pub fn outline(name: Str) -> Text {
   bare
 }
 
-// Undoes a spreadsheet's autocorrect, and a keyboard's stand-ins for the apostrophe.
+// Undoes a spreadsheet's autocorrect, and a keyboard's stand-ins for a sign.
 fn plain_form(c: Char) -> Char {
   match c {
     '‘' | '’' | 'ʼ' | '´' | '`' => '\''
+    '\u{a78c}' | '\u{2b9}' | '\u{2bb}' | '\u{2bd}' | '\u{2c8}' | '\u{2032}' => '\''
+    'º' => '°'
     '“' | '”' => '"'
     '\u{2010}'..='\u{2015}' => '-'
     else => c
