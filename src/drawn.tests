@@ -71,6 +71,28 @@ fn Seed.suitable(self) -> Set<PlotId> {
   suitable
 }
 
+type Extra = Int where 0 <= it <= 5
+
+// More room for a plot, and whether it's in each of three more zones.
+data Annex { room: Extra, is_in_zone: [Bool; 3] }
+
+pub type TangledSeason { season: Season, annexes: [Annex; plot_count] }
+
+// Returns a plan with six overlapping zones, and with empty places to choose among.
+pub fn TangledSeason.plan(self) -> Plan {
+  full = @season.plan()
+  var survey = copy full.survey
+  survey.zones += ["Flood", "Drought", "Weevil"]
+  for id, Annex { room, is_in_zone } in @annexes {
+    survey.plots[id].capacity += room
+    for at, is_in in is_in_zone {
+      if is_in { survey.plots[id].zones.push(full.survey.zones.size + at) }
+    }
+  }
+
+  Plan.checked(survey, full.suitable, full.allotments)
+}
+
 type Spare = Int where 0 <= it <= 6
 
 // What a variety has in store, and how many more copies it should have had.

@@ -1,4 +1,4 @@
-import ./drawn { Season }
+import ./drawn { Season, TangledSeason }
 import ./fixtures { blight, frost, hail }
 import ./plan { Allotment }
 
@@ -59,4 +59,46 @@ test "a planting moves only to leave a zone, or to make room for one that does" 
 
 fn Search.by_variety(self) -> List<List<Resident>> {
   @residents.map(residents => residents.sorted_by(resident => resident.variety))
+}
+
+fn exposed_to(plan: Plan, allotment: Allotment) -> Set<Int> {
+  var zones = Set<Int>()
+  for zone in 0..plan.survey.zones.size {
+    if allotment.plantings.all(each => plan.survey.plots[each.plot].zones.has(zone)) {
+      zones.add(zone)
+    }
+  }
+
+  zones
+}
+
+// Tries every move of a whole copy into empty places, and ranks those that help as NOTES.md does.
+fn preferred_move(plan: Plan, variety: VarietyId) -> Move? {
+  before = exposed_to(plan, plan.allotments[variety])
+  var helpful = List<((Int, Int, Int), Move)>()
+  for index, Planting { plot, tubers } in plan.allotments[variety].plantings {
+    for to in 0..plan.survey.plots.size {
+      move = Move { variety, index, tubers, from: plot, to }
+      if not plan.can_exchange([move]) { continue }
+      after = exposed_to(plan, allotments_after(plan, [move])[variety])
+      if after != before and before.has_all(after) {
+        helpful.push(((after.size, -index, to), move))
+      }
+    }
+  }
+
+  helpful.min_by(((rank, _)) => rank)?.1
+}
+
+test "a variety that can move into empty places takes the best such move" (season: TangledSeason) {
+  var plan = season.plan(), search = Search.new(plan)
+  for variety in 0..plan.allotments.size {
+    loop {
+      found = search.find_exchange(plan, variety)
+      if preferred_move(plan, variety) is some(move) { expect found == [move] }
+      moves = found else break
+      plan.exchange(moves)
+      search.record(plan, moves)
+    }
+  }
 }

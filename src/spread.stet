@@ -1,9 +1,10 @@
 // The new placement stage, which exchanges plantings until it finds no more that help.
 import ./exposure {
-  exposed_count, is_no_worse, is_saved, saves_a_variety, total_threats, wiped_out_count,
+  exposed_count, is_exposed, is_no_worse, is_saved, saves_a_variety, total_threats, wiped_out_count,
 }
 import ./plan { Allotment, Move, Plan }
 import ./search { Search }
+import ./single_move
 import ./survey { Plot, VarietyId, ZoneId }
 
 // The variety keeps its reserve and the size of each copy, and survives every zone that it did.
@@ -68,7 +69,7 @@ pub fn across_zones(nearest: Plan) -> Plan {
   plan
 }
 
-// Gets each variety in turn out of as many zones as it can. Returns whether anything moved.
+// Gives each variety a turn. Returns whether anything moved.
 fn take_turns(edit plan: Plan, edit search: Search, varieties: [VarietyId]) -> Bool {
   claim terminates
   claim harms_no_variety(old plan, plan)
@@ -76,18 +77,35 @@ fn take_turns(edit plan: Plan, edit search: Search, varieties: [VarietyId]) -> B
 
   var has_moved = false
   for variety in varieties {
-    while search.find_exchange(plan, variety) is some(moves) {
-      invariant if has_moved { saves_a_variety(old plan, plan) } else { identical(plan, old plan) }
-      decreases total_threats(plan.allotments, (old plan).survey.plots)
+    if take_turn(edit plan, edit search, variety) { has_moved = true }
+  }
 
-      spec before = plan
+  has_moved
+}
 
-      // allow(slow-guard): an exchange has only a few moves.
-      exchange_safely(edit plan, moves)
-      proof exposure.threats_fall(before, plan)
-      search.record(plan, moves)
-      has_moved = true
-    }
+// Gets the variety out of as many zones as it can. Returns whether anything moved.
+fn take_turn(edit plan: Plan, edit search: Search, variety: VarietyId) -> Bool {
+  claim terminates
+  claim harms_no_variety(old plan, plan)
+  claim if result { saves_a_variety(old plan, plan) } else { identical(plan, old plan) }
+
+  // If one move into empty places would make it safe, it ends safe. No later turn harms it.
+  claim if single_move.could_make_safe(old plan, variety) {
+    not is_exposed(plan.allotments[variety].plantings, plan.survey.plots)
+  }
+
+  var has_moved = false
+  while search.find_exchange(plan, variety) is some(moves) {
+    invariant if has_moved { saves_a_variety(old plan, plan) } else { identical(plan, old plan) }
+    decreases total_threats(plan.allotments, (old plan).survey.plots)
+
+    spec before = plan
+
+    // allow(slow-guard): an exchange has only a few moves.
+    exchange_safely(edit plan, moves)
+    proof exposure.threats_fall(before, plan)
+    search.record(plan, moves)
+    has_moved = true
   }
 
   has_moved
