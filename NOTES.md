@@ -18,6 +18,7 @@ The new plan is the one that's printed, resized or not. N is the number that `--
 6. The exchanges never cost a variety a copy or a planted tuber, and never touch its reserve.
 7. Resizing never costs a variety a copy, gives it more than were asked for, cuts a copy below N, or plants the reserve that was asked for.
 8. Resizing exposes no variety to a zone that it would have survived without resizing. One that's left unplanted survives nothing, since its seed won't keep.
+9. A variety that one move into empty places would make safe, at the start of its turn at the exchanges, ends safe.
 
 Rules 1, 3, 5 and 7 cover first copies too, and the cuts that make room for them.
 
@@ -25,7 +26,8 @@ Rules 1, 3, 5 and 7 cover first copies too, and the cuts that make room for them
 - The old module splits a variety's seed evenly among its copies, and gives every variety a first copy before any gets a second. Varieties with the fewest permitted, suitable plots go first.
 - A copy goes to the nearest plot that holds all of it, or else as much as fits goes to the roomiest. Seed that finds no room is added to the reserve.
 - Both ends of a variety's range of altitudes are suitable.
-- In the exchanges, varieties take turns at scarce room, those with the smallest average planting first, and each gets out of as many zones as it can in its turn. Those with one copy wait until no other can be helped.
+- In the exchanges, varieties take turns at scarce room, those with the smallest average planting first, and each makes exchanges until it finds none that gets it out of a zone. Those with one copy wait until no other can be helped.
+- Whenever a variety in its turn can leave a zone by moving one whole copy into empty places, it takes the move that leaves it exposed to the fewest zones, and to no new one. Lone copies do so too. On a tie, the copy that the old plan planted last moves, to the first such plot in the sheet. Other plantings make room only if there's no such move.
 - In the exchanges, a planting moves only to get its variety out of a zone, or to make room for one that does. Each exchange leaves out any move that it doesn't need, but a planting isn't sent back if a later exchange frees its old room. Exchanges take no account of distance.
 - The exchanges run until nothing helps, with no time limit.
 - An exposed variety is given one reason for each zone, the first of these that applies: no seed or one tuber, one copy asked for, too little seed for a second copy (only with `--resize`), room for its spare seed, room that only a trade of one zone for another could use, no room in the permitted plots, no permission, no plot at the right altitude. A plot of capacity 0 is ignored. Each variety is looked at alone, so two may be pointed to the same room.

@@ -25,6 +25,11 @@ That begins as below, and goes on with each community's planting list and each v
 
 It exits with 0 if it printed a plan, even one with exposed varieties, 1 if the old module's plan breaks a rule, 2 for a mistaken option or a missing or mistaken sheet, and 3 if output was lost.
 
+## How plantings are exchanged
+Varieties take turns, those with the smallest average planting first. If moving one whole copy into empty places gets a variety out of a zone, it takes the move that leaves it exposed to the fewest zones. Otherwise other plantings may move to make room. No move exposes any variety to a new zone.
+
+The new plan isn't always the best possible. Each exchange moves just one of a variety's copies, and has to help by itself. So a variety can stay exposed when moving two of its own copies would have saved it. The search can also miss a long exchange among several varieties.
+
 ## When land is short
 Whole plantings can't move if no plot has room for them. So there's an option to resize copies too, where N is the fewest tubers worth planting as a copy:
 

@@ -6,6 +6,7 @@
 import bitset { BitSet }
 import ./exposure
 import ./plan { Move, Plan, Planting }
+import ./single_move
 import ./survey { PlotId, Positive, VarietyId }
 import ./vacancies { Vacancies }
 
@@ -69,6 +70,12 @@ pub fn Search.record(edit self, plan: Plan, moves: [Move]) {
 }
 
 pub fn Search.find_exchange(self, plan: Plan, variety: VarietyId) -> List<Move>? {
+  if single_move.best(plan, variety) is some(move) { return [move] }
+  @shortest_chain(plan, variety)
+}
+
+// The variety has no way out of a zone unless other plantings make room.
+fn Search.shortest_chain(self, plan: Plan, variety: VarietyId) -> List<Move>? {
   plantings = plan.allotments[variety].plantings
   var shortest: List<Move>? = none
 
@@ -81,7 +88,6 @@ pub fn Search.find_exchange(self, plan: Plan, variety: VarietyId) -> List<Move>?
       .filter(move => exposure.removes_a_threat(move, plantings, plan.survey.plots))
     chain = @make_room_for_one(plan, escapes) else continue
     found = without_needless_moves(plan, chain)
-    if found.size == 1 { return found }
     if shortest is some(known) and known.size <= found.size { continue }
     shortest = found
   }
@@ -92,10 +98,7 @@ pub fn Search.find_exchange(self, plan: Plan, variety: VarietyId) -> List<Move>?
 // Returns an exchange that begins with one of these moves.
 fn Search.make_room_for_one(self, plan: Plan, escapes: [Move]) -> List<Move>? {
   var frontier = Frontier { smallest_arrival: List<Int?>.filled(plan.survey.plots.size, none) }
-  for move in escapes {
-    if fits(plan, [], move) { return [move] }
-    frontier.offer([], move)
-  }
+  for move in escapes { frontier.offer([], move) }
 
   // When plantings come in many sizes, a plot is visited many times. So the work that grows with a
   // resident's destinations is done just once, and kept in its Candidate.
