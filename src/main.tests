@@ -1392,3 +1392,118 @@ test "of equally good moves, the last copy takes the one to the first plot" with
       """,
   )
 }
+
+test "scarce room goes to an average planting of 3 before one of 3.5" with scenarios {
+  season = Sheets {
+    varieties: """
+      Puka,7,0,2,3600,4300,-13.4,-71.8
+      Yana,6,0,2,3600,4300,-13.4,-71.8
+      """,
+    plots: """
+      P1,Amaru,3900,50,-13.41,-71.8
+      P2,Amaru,3900,50,-13.42,-71.8
+      P3,Amaru,3900,3,-13.43,-71.8
+      """,
+    permissions: """
+      Puka,Amaru
+      Yana,Amaru
+      """,
+    zones: """
+      Frost,P1
+      Frost,P2
+      Hail,P3
+      """,
+  }
+
+  expect_report(
+    season,
+    "",
+    """
+      Varieties that one zone's loss would wipe out
+        Zone lost              Old plan  New plan
+        Frost                         2         1
+        Hail                          0         0
+        (exposed to any zone)         2         1
+
+      Varieties still exposed
+        Puka  Frost  no room was found for a safe copy
+
+      Planting list for Amaru
+        P1: 7 of 50 tubers
+          Puka  4
+          Yana  3
+        P2: 3 of 50 tubers
+          Puka  3
+        P3: 3 of 3 tubers
+          Yana  3  (old plan: P2)
+
+      Seed stock
+        Variety  Copies  Planted  Reserved  Stock
+        Puka     2 of 2        7         0      7
+        Yana     2 of 2        6         0      6
+      """,
+  )
+}
+
+test "of equal average plantings, the first in the sheet gets the room" with scenarios {
+  season = Sheets {
+    varieties: """
+      Puka,7,0,2,3600,4300,-13.4,-71.8
+      Yana,10,0,3,3600,4300,-13.4,-71.8
+      Qello,10,0,3,3600,4300,-13.4,-71.8
+      """,
+    plots: """
+      P1,Amaru,3900,50,-13.41,-71.8
+      P2,Amaru,3900,50,-13.42,-71.8
+      P3,Amaru,3900,50,-13.43,-71.8
+      P4,Amaru,3900,3,-13.44,-71.8
+      """,
+    permissions: """
+      Puka,Amaru
+      Qello,Amaru
+      Yana,Amaru
+      """,
+    zones: """
+      Frost,P1
+      Frost,P2
+      Frost,P3
+      Hail,P4
+      """,
+  }
+
+  expect_report(
+    season,
+    "",
+    """
+      Varieties that one zone's loss would wipe out
+        Zone lost              Old plan  New plan
+        Frost                         3         2
+        Hail                          0         0
+        (exposed to any zone)         3         2
+
+      Varieties still exposed
+        Puka   Frost  no room was found for a safe copy
+        Qello  Frost  no room was found for a safe copy
+
+      Planting list for Amaru
+        P1: 12 of 50 tubers
+          Puka   4
+          Yana   4
+          Qello  4
+        P2: 9 of 50 tubers
+          Puka   3
+          Yana   3
+          Qello  3
+        P3: 3 of 50 tubers
+          Qello  3
+        P4: 3 of 3 tubers
+          Yana  3  (old plan: P3)
+
+      Seed stock
+        Variety  Copies  Planted  Reserved  Stock
+        Puka     2 of 2        7         0      7
+        Yana     3 of 3       10         0     10
+        Qello    3 of 3       10         0     10
+      """,
+  )
+}
