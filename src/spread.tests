@@ -1,7 +1,7 @@
 import ./drawn { Season }
 import ./fixtures { allotment_of, blight, frost, hail, plan_of, plot_of }
 import ./plan { Planting }
-import ./survey { PlotId, Survey }
+import ./survey { PlotId, Positive, Survey }
 
 // Returns each variety's plots after spreading.
 fn spread_plots(plots: [Plot], allotments: [Allotment]) -> List<List<PlotId>> {
@@ -98,10 +98,35 @@ fn fares_as_well(id: VarietyId, plan: Plan, other: Plan) -> Bool {
   })
 }
 
+// No drawn variety has more than four copies, so this is exact.
+fn average_in_twelfths(allotment: Allotment) -> Int {
+  allotment.planted() * (12 / allotment.plantings.size)
+}
+
+type Lot = Int where 1 <= it <= 3
+type Rival = List<Lot> where 1 <= it.size <= 3
+
+test "room for one variety goes to the smallest average, or the first" (
+  rivals: [Rival; 5],
+  is_huge: Bool,
+) {
+  // Each has a copy of one tuber, which could move, and others that may be too large for a float.
+  extra = if is_huge { 1 << 53 } else { 0 }
+  allotments = rivals.map(lots => {
+    allotment_of(
+      [(0, 1)] + List.filled_by(lots.size, at => (PlotId(at + 1), Positive(lots[at] + extra)))
+    )
+  })
+
+  plots = List.filled(4, plot_of(Size.largest(), [frost])) + [plot_of(1, [hail])]
+  expect spread_plots(plots, allotments).find_where(spread => spread.has(4))
+    == allotments.find_min_by(allotment => average_in_twelfths(allotment))
+}
+
 test "the smallest variety fares as well as if no other could move" (season: Season) {
   nearest = season.plan()
   smallest = nearest.allotments.find_min_by(allotment => {
-    (allotment.plantings.size == 1, allotment.planted() / allotment.plantings.size)
+    (allotment.plantings.size == 1, average_in_twelfths(allotment))
   }) else panic("a season has varieties")
 
   var pinned = plots_of(nearest).map(plots => Set.of(plots))
