@@ -27,6 +27,7 @@ Rules 1, 3, 5 and 7 cover first copies too, and the cuts that make room for them
 - A copy goes to the nearest plot that holds all of it, or else as much as fits goes to the roomiest. Seed that finds no room is added to the reserve.
 - Both ends of a variety's range of altitudes are suitable.
 - In the exchanges, varieties take turns at scarce room, those with the smallest average planting first, and each makes exchanges until it finds none that gets it out of a zone. Those with one copy wait until no other can be helped.
+- Fractions of a tuber count in an average planting, and equal averages go in sheet order. The smallest variety goes first even when that costs two others.
 - Whenever a variety in its turn can leave a zone by moving one whole copy into empty places, it takes the move that leaves it exposed to the fewest zones, and to no new one. Lone copies do so too. On a tie, the copy that the old plan planted last moves, to the first such plot in the sheet. Other plantings make room only if there's no such move.
 - In the exchanges, a planting moves only to get its variety out of a zone, or to make room for one that does. Each exchange leaves out any move that it doesn't need, but a planting isn't sent back if a later exchange frees its old room. Exchanges take no account of distance.
 - The exchanges run until nothing helps, with no time limit.

@@ -30,6 +30,8 @@ Varieties take turns, those with the smallest average planting first. If moving 
 
 The new plan isn't always the best possible. Each exchange moves just one of a variety's copies, and has to help by itself. So a variety can stay exposed when moving two of its own copies would have saved it. The search can also miss a long exchange among several varieties.
 
+**A new permission can leave more varieties exposed, so compare the reports before and after.** The smallest variety goes first, even when the room that it takes would have saved two others. In example/, permitting Yana Suytu in Paru Paru, as the report suggests, saves it but raises the number exposed from 3 to 4.
+
 ## When land is short
 Whole plantings can't move if no plot has room for them. So there's an option to resize copies too, where N is the fewest tubers worth planting as a copy:
 

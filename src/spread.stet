@@ -119,7 +119,13 @@ fn by_size(plan: Plan) -> List<VarietyId> {
     if not allotment.plantings.is_empty() { planted.push(id) }
   }
 
-  planted.sorted_by(id => plan.allotments[id].planted() / plan.allotments[id].plantings.size)
+  planted.sort_with((a, b) => has_smaller_average(plan.allotments[a], plan.allotments[b]))
+  planted
+}
+
+// Dividing would lose fractions of a tuber.
+fn has_smaller_average(a: Allotment, b: Allotment) -> Bool {
+  i128(a.planted()) * b.plantings.size < i128(b.planted()) * a.plantings.size
 }
 
 // The search isn't proved, so what it proposes is checked, here and in `exchange`.
