@@ -12,7 +12,7 @@ from pathlib import Path
 sys.dont_write_bytecode = True
 sys.path.insert(0, str(Path(__file__).resolve().parent.parent / "test"))
 
-from speed import cpu_seconds, full_size, time_limit
+from speed import cpu_seconds, full_size, time_limits
 
 
 def let_everything_grow_anywhere(season):
@@ -23,14 +23,14 @@ def let_everything_grow_anywhere(season):
 
 
 def main():
-    limit = time_limit()
+    limits = time_limits()
     shapes = itertools.product((40, 400), (0.9, 1.2), (False, True), (False, True))
     for most_tubers, room, has_drought, is_open in shapes:
         print(f"{most_tubers=} {room=} {has_drought=} {is_open=}", end=": ", flush=True)
         season = full_size(most_tubers, room, has_drought)
         if is_open:
             let_everything_grow_anywhere(season)
-        print(f"{cpu_seconds(season, limit):.0f} s")
+        print(f"{cpu_seconds(season, limits[most_tubers]):.0f} s")
 
 
 if __name__ == "__main__":

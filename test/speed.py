@@ -10,9 +10,9 @@ sys.dont_write_bytecode = True
 
 from seasons import invent, write_sheets
 
-# An ordinary season takes about 2 s, not counting Python. Times are compared with that, so that they mean the same
-# on a slower machine.
-MAX_SLOWDOWN = 40
+# An ordinary season takes under a second, not counting Python. Times are compared with that, so that they mean the
+# same on a slower machine. These are the limits, by the most tubers that a variety has.
+MAX_SLOWDOWN = {40: 15, 400: 40}
 
 
 def full_size(most_tubers=40, room=1, has_drought=False):
@@ -23,6 +23,13 @@ def full_size(most_tubers=40, room=1, has_drought=False):
     if has_drought:
         season.zones["drought"] = {name for n, name in enumerate(season.plots) if n % 30 >= 4}
     return season
+
+
+def add_past_frosts(season, count):
+    """Adds zones that each hold a random four fifths of the plots."""
+    rng = random.Random(3)
+    for n in range(count):
+        season.zones[f"past frost {n}"] = {plot for plot in season.plots if rng.random() < 0.8}
 
 
 def cpu_seconds(season, limit=600, options=()):
@@ -40,24 +47,31 @@ def cpu_seconds(season, limit=600, options=()):
     return seconds
 
 
-def time_limit():
-    return round(MAX_SLOWDOWN * cpu_seconds(full_size()))
+def time_limits():
+    ordinary = cpu_seconds(full_size())
+    return {most_tubers: round(slowdown * ordinary) for most_tubers, slowdown in MAX_SLOWDOWN.items()}
 
 
 def main():
-    limit = time_limit()
+    limits = time_limits()
 
     # The plots are full, and plantings of many sizes are waiting to leave one large zone.
-    seconds = cpu_seconds(full_size(most_tubers=400, room=0.9, has_drought=True), limit)
+    seconds = cpu_seconds(full_size(most_tubers=400, room=0.9, has_drought=True), limits[400])
     print(f"it took {seconds:.0f} s")
 
     # There's room for half the seed, so thousands of rescues each have to cut other copies.
-    seconds = cpu_seconds(full_size(room=0.5, has_drought=True), limit, ("--resize", "3"))
+    seconds = cpu_seconds(full_size(room=0.5, has_drought=True), limits[40], ("--resize", "3"))
     print(f"with resizing, it took {seconds:.0f} s")
 
     # Over a thousand varieties are left out, and the counts can't take them all.
-    seconds = cpu_seconds(full_size(room=0.3, has_drought=True), limit, ("--resize", "3"))
+    seconds = cpu_seconds(full_size(room=0.3, has_drought=True), limits[40], ("--resize", "3"))
     print(f"with first copies, it took {seconds:.0f} s")
+
+    # With so many large zones, hardly any first copy ends safe, so each variety tries all of its plots.
+    season = full_size(room=0.3)
+    add_past_frosts(season, 30)
+    seconds = cpu_seconds(season, limits[40], ("--resize", "3"))
+    print(f"with many large zones, it took {seconds:.0f} s")
 
 
 if __name__ == "__main__":
