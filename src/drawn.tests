@@ -76,11 +76,10 @@ type Extra = Int where 0 <= it <= 5
 // More room for a plot, and whether it's in each of three more zones.
 data Annex { room: Extra, is_in_zone: [Bool; 3] }
 
-pub type TangledSeason { season: Season, annexes: [Annex; plot_count] }
+pub type Tangle { annexes: [Annex; plot_count] }
 
-// Returns a plan with six overlapping zones, and with empty places to choose among.
-pub fn TangledSeason.plan(self) -> Plan {
-  full = @season.plan()
+// Returns the plan with six overlapping zones, and with empty places to choose among.
+pub fn Tangle.added_to(self, full: Plan) -> Plan {
   var survey = copy full.survey
   survey.zones += ["Flood", "Drought", "Weevil"]
   for id, Annex { room, is_in_zone } in @annexes {

@@ -1,4 +1,4 @@
-import ./drawn { CrowdedSeason, ShortSeason }
+import ./drawn { CrowdedSeason, ShortSeason, Tangle }
 import ./fixtures { allotment_of, blight, frost, hail, plan_of, plot_of }
 import ./one_by_one
 import ./plan { Allotment }
@@ -90,6 +90,17 @@ test "first copies go where the slow model puts them" (season: CrowdedSeason, mi
   unlimited = one_by_one.resized(exchanged, min_copy, limit: none)
   expect not one_by_one.raises_a_count(nearest, plan.allotments)
   expect plan.allotments == unlimited or one_by_one.raises_a_count(nearest, unlimited)
+}
+
+test "many overlapping zones give the slow model's plan too" (
+  season: CrowdedSeason,
+  tangle: Tangle,
+  min_copy: MinCopy,
+) {
+  nearest = tangle.added_to(season.plan())
+  var plan = copy nearest
+  copies(edit plan, nearest, min_copy)
+  expect plan.allotments == one_by_one.resized(nearest, min_copy, limit: nearest)
 }
 
 test "first copies leave nothing stale, and no rescue to make" (

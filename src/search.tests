@@ -1,4 +1,4 @@
-import ./drawn { Season, TangledSeason }
+import ./drawn { Season, Tangle }
 import ./fixtures { blight, frost, hail }
 import ./plan { Allotment }
 
@@ -90,8 +90,11 @@ fn preferred_move(plan: Plan, variety: VarietyId) -> Move? {
   helpful.min_by(((rank, _)) => rank)?.1
 }
 
-test "a variety that can move into empty places takes the best such move" (season: TangledSeason) {
-  var plan = season.plan(), search = Search.new(plan)
+test "a variety that can move into empty places takes the best such move" (
+  season: Season,
+  tangle: Tangle,
+) {
+  var plan = tangle.added_to(season.plan()), search = Search.new(plan)
   for variety in 0..plan.allotments.size {
     loop {
       found = search.find_exchange(plan, variety)
