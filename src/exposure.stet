@@ -67,7 +67,10 @@ pub fn threats(plantings: [Planting], plots: [Plot]) -> List<ZoneId> {
 pub fn losses(plan: Plan, zone: ZoneId) -> Int {
   claim result == wiped_out_count(plan, zone)
 
-  plan.allotments.count(allotment => threats(allotment.plantings, plan.survey.plots).has(zone))
+  plan.allotments.count(allotment => {
+    not allotment.plantings.is_empty()
+      and allotment.plantings.all(planting => plan.survey.plots[planting.plot].zones.has(zone))
+  })
 }
 
 // Returns how many varieties the loss of some one zone would wipe out, counting each once.

@@ -1,8 +1,8 @@
 // Chooses how a variety gets out of a zone, when copies may be added or cut.
 import ./cutting
-import ./exposure
 import ./plan { CopyId, Move, Plan, Planting }
 import ./survey { PlotId, Positive, VarietyId, ZoneId }
+import ./terrain { Terrain }
 
 // A copy that moves is first cut to the move's tubers.
 pub type Rescue = add(Planting) | move(Move)
@@ -20,6 +20,7 @@ pub type Land {
   pub readonly min_copy: Positive,
   pub readonly residents: List<List<CopyId>>,  // in the order of the sheet of varieties
   pub readonly rooms: List<Int>,               // counting what cutting could free
+  terrain: Terrain,
 }
 
 pub spec fn Land.has_rooms_of(self, plan: Plan) -> Bool {
@@ -37,7 +38,7 @@ pub fn Land.new(plan: Plan, min_copy: Positive) -> Land {
     }
   }
 
-  Land { min_copy, residents, rooms: cutting.rooms(plan, min_copy) }
+  Land { min_copy, residents, rooms: cutting.rooms(plan, min_copy), terrain: Terrain.new(plan) }
 }
 
 pub fn Land.record(edit self, plan: Plan, variety: VarietyId, rescue: Rescue) {
@@ -76,7 +77,7 @@ pub fn Land.forecast(self, plan: Plan, variety: VarietyId, first: Planting) -> L
     }
   }
 
-  exposure.threats(plantings, plan.survey.plots)
+  @terrain.threats(plantings).list()
 }
 
 // The variety is taken to have these plantings, whatever the plan says.
@@ -87,32 +88,32 @@ fn Land.best_rescue_from(
   plan: Plan,
   variety: VarietyId,
 ) -> Rescue? {
-  proved require every planting in plantings { planting.plot < plan.survey.plots.size }
-  claim if result is some(rescue) { rescue.arrival().plot < plan.survey.plots.size }
-
-  plots = plan.survey.plots
-  threats = exposure.threats(plantings, plots)
   can_add = has_seed and plantings.size < plan.survey.varieties[variety].copies
   can_move = plantings.size >= 2
-  if threats.is_empty() or not (can_add or can_move) { return none }
+  threats = @terrain.threats(plantings)
+  if threats.is_empty() { return none }
 
-  var possible = List<(Rank, Rescue)>()
-  for to, plot in plots {
-    // The variety has no copy in a plot that's outside a zone that threatens it.
-    zones_left = threats.count(zone => plot.zones.has(zone))
-    if zones_left == threats.size or not plan.may_grow(variety, to) { continue }
-
-    if can_add and @min_copy <= @rooms[to] {
+  // A plot that leaves more zones than this is no use. That rules out those that have a copy.
+  var most_left = threats.count() - 1, possible = List<(Rank, Rescue)>()
+  if can_add {
+    for to in @terrain.allowed[variety].iter() {
+      zones_left = @terrain.count_at(to, threats)
+      if zones_left > most_left or @rooms[to] < @min_copy { continue }
+      most_left = zones_left
       rescue: Rescue = :add(Planting { plot: to, tubers: @min_copy })
       possible.push((rank(plan, plantings, rescue, zones_left), rescue))
     }
+  }
 
-    if not can_move { continue }
+  if can_move {
     for index, planting in plantings {
       tubers = cutting.kept(planting, @min_copy)
-      move = Move { variety, index, tubers, from: planting.plot, to }
-      if tubers <= @rooms[to] and exposure.adds_no_threat(move, plantings, plots) {
-        possible.push((rank(plan, plantings, :move(move), zones_left), :move(move)))
+      for to in @terrain.destinations(variety, plantings, index).iter() {
+        zones_left = @terrain.count_at(to, threats)
+        if zones_left > most_left or @rooms[to] < tubers { continue }
+        most_left = zones_left
+        rescue: Rescue = :move(Move { variety, index, tubers, from: planting.plot, to })
+        possible.push((rank(plan, plantings, rescue, zones_left), rescue))
       }
     }
   }
