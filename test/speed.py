@@ -1,17 +1,19 @@
 #!/usr/bin/env python3
 """Checks that $PROGRAM takes seconds and not minutes on a hard season of full size."""
+import itertools
 import os
 import random
 import resource
 import subprocess
 import sys
+import time
 
 sys.dont_write_bytecode = True
 
-from seasons import invent, write_sheets
+from seasons import invent, old_plan, write_sheets
 
-# An ordinary season takes under a second, not counting Python. Times are compared with that, so that they mean the
-# same on a slower machine. These are the limits, by the most tubers that a variety has.
+# The old module takes under a second on an ordinary season. The program's own times, which leave out Python's, are
+# compared with that, so that they mean the same on a slower machine. The limits go by the most tubers of a variety.
 MAX_SLOWDOWN = {40: 15, 400: 40}
 
 
@@ -23,6 +25,18 @@ def full_size(most_tubers=40, room=1, has_drought=False):
     if has_drought:
         season.zones["drought"] = {name for n, name in enumerate(season.plots) if n % 30 >= 4}
     return season
+
+
+def let_everything_grow_anywhere(season):
+    communities = {plot.community for plot in season.plots.values()}
+    season.permissions.update(itertools.product(season.varieties, communities))
+    for name, variety in season.varieties.items():
+        season.varieties[name] = variety._replace(min_altitude=0, max_altitude=5000)
+
+
+def ask_for_copies(season, copies):
+    for name, variety in season.varieties.items():
+        season.varieties[name] = variety._replace(copies=copies)
 
 
 def add_past_frosts(season, count):
@@ -48,7 +62,10 @@ def cpu_seconds(season, limit=600, options=()):
 
 
 def time_limits():
-    ordinary = cpu_seconds(full_size())
+    season = full_size()
+    start = time.process_time()
+    old_plan(season)
+    ordinary = time.process_time() - start
     return {most_tubers: round(slowdown * ordinary) for most_tubers, slowdown in MAX_SLOWDOWN.items()}
 
 
@@ -72,6 +89,13 @@ def main():
     add_past_frosts(season, 30)
     seconds = cpu_seconds(season, limits[40], ("--resize", "3"))
     print(f"with many large zones, it took {seconds:.0f} s")
+
+    # A variety that can't leave the drought searches from each of its copies, and could go almost anywhere.
+    for copies in (10, 20):
+        season = full_size(has_drought=True)
+        let_everything_grow_anywhere(season)
+        ask_for_copies(season, copies)
+        print(f"with {copies} copies, it took {cpu_seconds(season, limits[40]):.0f} s")
 
 
 if __name__ == "__main__":
