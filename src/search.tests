@@ -1,5 +1,6 @@
 import ./drawn { Season, Tangle }
 import ./fixtures { blight, frost, hail }
+import ./plain_search
 import ./plan { Allotment }
 
 // The model of an exchange, which shares no code with the search.
@@ -102,6 +103,21 @@ test "a variety that can move into empty places takes the best such move" (
       moves = found else break
       plan.exchange(moves)
       search.record(plan, moves)
+    }
+  }
+}
+
+test "any other exchange is the one that the plain search finds" (season: Season, tangle: Tangle?) {
+  var plan = if tangle is some(zones) { zones.added_to(season.plan()) } else { season.plan() }
+  for variety in 0..plan.allotments.size {
+    loop {
+      // A new Search has each plot's residents in sheet order, as the plain one does.
+      found = Search.new(plan).find_exchange(plan, variety)
+      if preferred_move(plan, variety) is none {
+        expect found == plain_search.shortest_chain(plan, variety)
+      }
+
+      plan.exchange(found else break)
     }
   }
 }
