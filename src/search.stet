@@ -4,10 +4,10 @@
 // turn. Such a list of moves is a chain, and only the plot at its end may be overfilled. The search
 // is breadth first, so that few plantings are disturbed.
 import bitset { BitSet }
-import ./exposure
 import ./plan { Move, Plan, Planting }
 import ./single_move
 import ./survey { PlotId, Positive, VarietyId }
+import ./terrain { Terrain }
 import ./vacancies { Vacancies }
 
 // The planting at `index` in a variety's allotment, and where it could safely go if there were
@@ -20,20 +20,6 @@ data Resident {
   destinations: BitSet,
 }
 
-fn Resident.new(plan: Plan, variety: VarietyId, index: Size) -> Resident {
-  plantings = plan.allotments[variety].plantings
-  Planting { plot, tubers } = plantings[index]
-  var resident = Resident { variety, index, tubers, plot, destinations: BitSet.new() }
-  for to in 0..plan.survey.plots.size {
-    is_safe = plan.may_grow(variety, to)
-      and plantings.all(planting => planting.plot != to)
-      and exposure.adds_no_threat(resident.move_to(to), plantings, plan.survey.plots)
-    if is_safe { resident.destinations.add(to) }
-  }
-
-  resident
-}
-
 fn Resident.move_to(self, to: PlotId) -> Move {
   Move { variety: @variety, index: @index, tubers: @tubers, from: @plot, to }
 }
@@ -43,17 +29,23 @@ fn Resident.has_variety_in(self, moves: [Move]) -> Bool {
 }
 
 // A plan's plantings, by plot. Pass each exchange to `record` once it's made.
-pub type Search { residents: List<List<Resident>> }
+pub type Search { terrain: Terrain, residents: List<List<Resident>> }
 
 pub fn Search.new(plan: Plan) -> Search {
-  var search = Search { residents: List.filled(plan.survey.plots.size, List<Resident>()) }
+  var search = Search {
+    terrain: Terrain.new(plan),
+    residents: List.filled(plan.survey.plots.size, List<Resident>()),
+  }
+
   for variety in 0..plan.allotments.size { search.add_residents(plan, variety) }
   search
 }
 
 fn Search.add_residents(edit self, plan: Plan, variety: VarietyId) {
-  for index, planting in plan.allotments[variety].plantings {
-    @residents[planting.plot].push(Resident.new(plan, variety, index))
+  plantings = plan.allotments[variety].plantings
+  for index, Planting { plot, tubers } in plantings {
+    destinations = @terrain.destinations(variety, plantings, index)
+    @residents[plot].push(Resident { variety, index, tubers, plot, destinations })
   }
 }
 
@@ -77,6 +69,10 @@ pub fn Search.find_exchange(self, plan: Plan, variety: VarietyId) -> List<Move>?
 // The variety has no way out of a zone unless other plantings make room.
 fn Search.shortest_chain(self, plan: Plan, variety: VarietyId) -> List<Move>? {
   plantings = plan.allotments[variety].plantings
+  threats = @terrain.threats(plantings)
+  if threats.is_empty() { return none }
+
+  var candidates = Candidates.new(plan, @residents)
   var shortest: List<Move>? = none
 
   // The old module plants the nearest copy first, so on a tie that one stays.
@@ -84,10 +80,11 @@ fn Search.shortest_chain(self, plan: Plan, variety: VarietyId) -> List<Move>? {
     resident = @residents[planting.plot].first_where(each => each.variety == variety)
       else panic("every planting is a resident of its plot")
     escapes = resident.destinations.list()
+      .filter(to => @terrain.count_at(to, threats) < threats.count())
       .map(to => resident.move_to(to))
-      .filter(move => exposure.removes_a_threat(move, plantings, plan.survey.plots))
-    chain = @make_room_for_one(plan, escapes) else continue
+    chain = make_room_for_one(plan, escapes, edit candidates) else continue
     found = without_needless_moves(plan, chain)
+    if found.size == 2 { return found }  // No chain is shorter.
     if shortest is some(known) and known.size <= found.size { continue }
     shortest = found
   }
@@ -96,23 +93,13 @@ fn Search.shortest_chain(self, plan: Plan, variety: VarietyId) -> List<Move>? {
 }
 
 // Returns an exchange that begins with one of these moves.
-fn Search.make_room_for_one(self, plan: Plan, escapes: [Move]) -> List<Move>? {
+fn make_room_for_one(plan: Plan, escapes: [Move], edit known: Candidates) -> List<Move>? {
   var frontier = Frontier { smallest_arrival: List<Int?>.filled(plan.survey.plots.size, none) }
   for move in escapes { frontier.offer([], move) }
-
-  // When plantings come in many sizes, a plot is visited many times. So the work that grows with a
-  // resident's destinations is done just once, and kept in its Candidate.
-  vacancies = Vacancies.new(plan)
-  var candidates_by_plot = List.filled(plan.survey.plots.size, List<Candidate>())
   while frontier.chains.pop_front() is some(chain) {
     decreases frontier.work_left()
 
-    crowded = chain[chain.size - 1].to
-    edit candidates = candidates_by_plot[crowded]
-    if candidates.is_empty() {
-      candidates = @residents[crowded].map(resident => Candidate.new(resident, vacancies))
-    }
-
+    edit candidates = known.in_plot(chain[chain.size - 1].to)
     gaps = chain.map(move => Gap { plot: move.from, room: plan.room_after(chain, move.from) })
     if displace_one(plan, chain, gaps, edit candidates, edit frontier) is some(moves) {
       return moves
@@ -127,15 +114,38 @@ fn Search.make_room_for_one(self, plan: Plan, escapes: [Move]) -> List<Move>? {
 // The room in a plot that one of a chain's moves has left.
 data Gap { plot: PlotId, room: Int }
 
-// A resident that may have to make room, and what one search has learned of it.
+// A resident that may have to make room.
 data Candidate {
   resident: read Resident,
-  vacancies: List<PlotId>,   // the destinations that have room for it before any move
-  is_offered: Bool = false,  // whether the frontier has seen its moves
+  vacancies: List<PlotId>,    // the destinations that have room for it before any move
+  offered_for: Size? = none,  // the copy whose search last gave its moves to the frontier
 }
 
-fn Candidate.new(resident: Resident, vacancies: Vacancies) -> Candidate {
-  Candidate { resident, vacancies: vacancies.among(resident.destinations, resident.tubers) }
+// The search from each of a variety's copies may visit the same plots, and visits each many times
+// when plantings come in many sizes. So a plot's candidates are worked out once, and kept.
+type Candidates {
+  residents: [List<Resident>],
+  vacancies: Vacancies,
+  by_plot: List<List<Candidate>>,
+}
+
+fn Candidates.new(plan: Plan, residents: [List<Resident>]) -> Candidates {
+  Candidates {
+    residents,
+    vacancies: Vacancies.new(plan),
+    by_plot: List.filled(residents.size, List<Candidate>()),
+  }
+}
+
+fn Candidates.in_plot(edit self, plot: PlotId) -> edit [Candidate] {
+  if @by_plot[plot].is_empty() {
+    @by_plot[plot] = @residents[plot].map(resident => Candidate {
+      resident,
+      vacancies: @vacancies.among(resident.destinations, resident.tubers),
+    })
+  }
+
+  @by_plot[plot]
 }
 
 // Returns its move to the first destination that has room after these moves, which can only be a
@@ -167,9 +177,9 @@ fn displace_one(
     resident = candidate.resident
     if resident.tubers < excess or resident.has_variety_in(chain) { continue }
     if candidate.move_after(plan, chain, gaps) is some(move) { return chain + [move] }
-    if candidate.is_offered { continue }
-    for to in resident.destinations.iter() { frontier.offer(chain, resident.move_to(to)) }
-    candidate.is_offered = true
+    if candidate.offered_for == chain[0].index { continue }
+    frontier.offer_all(chain, resident)
+    candidate.offered_for = chain[0].index
   }
 
   none
@@ -210,7 +220,11 @@ fn fits(plan: Plan, chain: [Move], move: Move) -> Bool {
 }
 
 // The chains that are still to be followed.
-type Frontier { chains: Deque<List<Move>> = Deque(), smallest_arrival: List<Int?> }
+type Frontier {
+  chains: Deque<List<Move>> = Deque(),
+  smallest_arrival: List<Int?>,
+  offered: Map<Positive, BitSet> = Map(),  // the plots that residents of each size were offered to
+}
 
 // A limit on how many more chains can be followed, which shows that the search ends.
 spec fn Frontier.work_left(self) -> Int {
@@ -233,4 +247,14 @@ inline fn Frontier.offer(edit self, chain: [Move], move: Move) {
   if @smallest_arrival[move.to] is some(tubers) and tubers <= move.tubers { return }
   @smallest_arrival[move.to] = move.tubers
   @chains.push_back(chain + [move])
+}
+
+// Offers each of a resident's moves. Most add nothing, since others of its size have come first.
+fn Frontier.offer_all(edit self, chain: [Move], resident: Resident) {
+  claim @work_left() <= (old self).work_left()
+
+  edit seen = @offered.get_or_insert(resident.tubers, BitSet.new())
+  if seen.has_all(resident.destinations) { return }
+  seen.add_all(resident.destinations)
+  for to in resident.destinations.iter() { @offer(chain, resident.move_to(to)) }
 }
