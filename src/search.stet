@@ -4,6 +4,7 @@
 // turn. Such a list of moves is a chain, and only the plot at its end may be overfilled. The search
 // is breadth first, so that few plantings are disturbed.
 import bitset { BitSet }
+import ./exposure { is_exposed }
 import ./plan { Move, Plan, Planting }
 import ./single_move
 import ./survey { PlotId, Positive, VarietyId }
@@ -62,6 +63,11 @@ pub fn Search.record(edit self, plan: Plan, moves: [Move]) {
 }
 
 pub fn Search.find_exchange(self, plan: Plan, variety: VarietyId) -> List<Move>? {
+  claim if single_move.could_make_safe(plan, variety)
+      and is_exposed(plan.allotments[variety].plantings, plan.survey.plots) {
+    result is some([move]) and single_move.is_safe_move(plan, variety, move)
+  }
+
   if single_move.best(plan, variety) is some(move) { return [move] }
   @shortest_chain(plan, variety)
 }

@@ -2,7 +2,7 @@
 import ./exposure {
   exposed_count, is_exposed, is_no_worse, is_saved, saves_a_variety, total_threats, wiped_out_count,
 }
-import ./plan { Allotment, Move, Plan }
+import ./plan { Allotment, Move, Plan, is_moved }
 import ./search { Search }
 import ./single_move
 import ./survey { Plot, VarietyId, ZoneId }
@@ -97,6 +97,10 @@ fn take_turn(edit plan: Plan, edit search: Search, variety: VarietyId) -> Bool {
   var has_moved = false
   while search.find_exchange(plan, variety) is some(moves) {
     invariant if has_moved { saves_a_variety(old plan, plan) } else { identical(plan, old plan) }
+    invariant if has_moved and single_move.could_make_safe(old plan, variety) {
+      not is_exposed(plan.allotments[variety].plantings, plan.survey.plots)
+    }
+
     decreases total_threats(plan.allotments, (old plan).survey.plots)
 
     spec before = plan
@@ -144,6 +148,9 @@ pub fn exchange_safely(edit plan: Plan, moves: [Move]) {
   require every move in moves[1..] { not plan.has_room_to_stay(moves, move) }
 
   claim harms_no_variety(old plan, plan) and saves_a_variety(old plan, plan)
+  claim every move in moves {
+    is_moved((old plan).allotments[move.variety], plan.allotments[move.variety], move)
+  }
 
   spec before = plan.allotments
   spec plots = plan.survey.plots
