@@ -1,9 +1,8 @@
 # Notes
 
 ## Open questions
-- **May a first copy raise the number that a zone would wipe out?** An unplanted variety is in no count, so planting it in a zone that it can't then be rescued from adds one. The ticket on first copies asks for that, but SPEC.md says that the number never rises, and we keep that rule (4, below). So such a copy is planted only while the counts stay within the old plan's. Otherwise the variety tries its next plot, and may stay unplanted, though that loses it for certain. Should the rule count only the varieties that the old plan planted?
 - **Does a reserve save a variety?** We assume not, since a tuber doesn't keep past its season. A zone's loss wipes out a variety when all of its plantings are in that zone, whatever is in store.
-- **Which number never rises?** It could be each zone's count, the worst zone's, or the count of varieties that some zone would wipe out. We keep all three. Nor is a variety ever exposed to a zone that it would have survived, so one is never put at risk to save two.
+- **Which number never rises?** It could be each zone's count, the worst zone's, or the count of varieties that some zone would wipe out. We keep all three. Nor is a planted variety ever exposed to a zone that it would have survived, so one is never put at risk to save two.
 - **Did the old module respect permissions?** We assume so. If it didn't, no permitted plan could be sure to do as well as it does.
 - **Is a plot in no zone safe?** We take the growers at their word, and no test loses it. The report names such plots, in case one was forgotten.
 
@@ -13,12 +12,13 @@ The new plan is the one that's printed, resized or not. N is the number that `--
 1. No variety goes to a community without its guardians' permission.
 2. Each variety's planted and reserved tubers add up exactly to its stock.
 3. No plot is overfilled.
-4. The number of varieties that one zone's loss would wipe out never rises from the old plan to the new.
+4. The number of varieties that one zone's loss would wipe out never rises from the old plan to the new. The counts include newly planted varieties, so a first copy may not raise one, even if its variety then stays unplanted.
 5. No variety is planted where the old module finds the altitude unsuitable.
 6. The exchanges never cost a variety a copy or a planted tuber, and never touch its reserve.
 7. Resizing never costs a variety a copy, gives it more than were asked for, cuts a copy below N, or plants the reserve that was asked for.
-8. Resizing exposes no variety to a zone that it would have survived without resizing. One that's left unplanted survives nothing, since its seed won't keep.
+8. Resizing exposes no planted variety to a zone that it would have survived without resizing. This doesn't cover one that the old plan left unplanted.
 9. A variety that one move into empty places would make safe, at the start of its turn at the exchanges, ends safe.
+10. Names that match, as README.md describes, give the same plan and counts however each row types them.
 
 Rules 1, 3, 5 and 7 cover first copies too, and the cuts that make room for them.
 
@@ -33,8 +33,8 @@ Rules 1, 3, 5 and 7 cover first copies too, and the cuts that make room for them
 - The exchanges run until nothing helps, with no time limit.
 - An exposed variety is given one reason for each zone, the first of these that applies: no seed or one tuber, one copy asked for, too little seed for a second copy (only with `--resize`), room for its spare seed, room that only a trade of one zone for another could use, no room in the permitted plots, no permission, no plot at the right altitude. A plot of capacity 0 is ignored. Each variety is looked at alone, so two may be pointed to the same room.
 - "Needs permission" names communities whose plots are full or too small too.
-- No sheet lists the zones, and the owner has settled that none will. Those whose names differ only in accents, spaces or punctuation get a warning, and are still tested apart. A mistyped community in plots.csv gets a planting list of its own, and none of the other's permissions.
-- Names that match, as README.md describes, give the same plan and counts however each row types them. No two varieties may share a name, and nor may two plots, even in different communities.
+- No sheet lists the zones, and none is wanted. Those whose names differ only in accents, spaces or punctuation get a warning, and are still tested apart. A mistyped community in plots.csv gets a planting list of its own, and none of the other's permissions.
+- No two varieties may have names that match, and nor may two plots, even in different communities.
 - A name with a control character or a direction mark, such as U+200E, is refused, though other invisible characters are ignored.
 - An unknown column is refused, and so is a row that names an unknown variety, an unknown plot or a community with no plot. A repeated row of permissions or zones is ignored.
 

@@ -70,6 +70,29 @@ Matching stops there, and a name with a direction mark is refused. A zone that's
 - The report warns of zones that differ only in accents, spaces or punctuation, such as `Q'asa` and `Qasa`, `"Alto"` and `«Alto»`, or a dash and a minus sign.
 - It doesn't warn of a different letter, even one that looks the same, such as a Cyrillic `а`. That includes `Nº` against `No` or `№`, and other signs that Unicode counts as letters, such as `ª` and `ʾ` (U+02BE).
 
+## How long it takes
+These are whole runs, Python included, on one four-core machine. Each season has 4,000 varieties in 600 plots, with up to 40 tubers of each in 1 to 4 copies, unless its row says otherwise. In an *open* one, everything is permitted and suitable everywhere. A *large* zone has a random four fifths of the plots. Memory peaked at about 270 MB with 20 copies.
+
+| Season | Seconds |
+|-|-:|
+| Ordinary | 2 |
+| Room for three tenths of the seed, and 30 large zones, with or without `--resize 3` | 3 |
+| The same with `--resize 3`, if it's open or has 100 large zones | 6 |
+| Open, with one drought zone over most plots | 6 |
+| The same with 10, 20 or 40 copies, where most of the time is the old module's | 8, 11, 12 |
+
+Some shapes stay slow. In each, the plots are just about full, and many varieties search in vain for others that could make room.
+
+| Season | Seconds |
+|-|-:|
+| Room for just about all of the seed, and 15 large zones | 17 |
+| The same room, open, with 30 large zones, 4 copies and `--resize 3` | 19 |
+| Up to 400 tubers of each, with room for nine tenths and a drought zone | 9 |
+| The same with up to 4,000 tubers, for only 1,300 varieties in 200 plots | 14 |
+| The same with up to 4,000 tubers, at full size | 240 |
+
+Resizing isn't slowed by huge stocks. It added under 2 seconds to a season that was built to need 300 rounds of rescues.
+
 ## What's proved, checked and tested
 **Checked on every run.** Python is trusted to say which altitudes are suitable. Its plan is checked against the first four rules below. Every change to that plan is then checked as it's made: each exchange, cut, rescue, first copy and top-up. An exchange or a rescue also has to get a variety out of a zone, and an exchange may move other plantings only to make room. If a check fails, the program stops and prints no plan.
 
@@ -80,6 +103,7 @@ Matching stops there, and a name with a direction mark is refused. A zone that's
 - Each of a variety's copies is in a different plot.
 - A variety that the old plan planted survives every zone's loss that it would have survived there.
 - The number that each zone wipes out never rises from the old plan to the new, and nor does the total exposed to any zone. Those numbers are counted correctly. They include newly planted varieties and leave out unplanted ones, and the total counts each variety once.
+- If moving one whole copy into empty places would make a variety safe from every zone at the start of a turn at the exchanges, it ends safe. That every planted variety gets a turn is only tested.
 - Without `--resize`, each variety has the same reserve in both plans, and copies of the same sizes. The new plan is the same as the old unless it saves some variety from some zone.
 - Resizing never costs a variety a copy, or adds one beyond those that were asked for. It cuts no copy below N, and adds none that's smaller, except a first copy that has all of its variety's spare seed. It exposes no planted variety to a zone that it would have survived without resizing.
 
@@ -92,16 +116,17 @@ It's also proved what each reason for an exposed variety means. Here a *usable* 
 - "Planting it would raise the number": the plot named is the first usable one that could make room for a first copy. With `--resize`, an unplanted variety gets this reason whenever there's such a plot. That a copy there would raise a count is only tested.
 - The reasons about no seed, one tuber, one copy and altitude mean what they say. A plot of capacity 0 counts as no plot.
 
-The search and the resizing are proved to end, with a plan or at a failed check, though not how soon. That they save or plant any variety is only tested.
+The search and the resizing are proved to end, with a plan or at a failed check, though not how soon. That they save or plant any variety, beyond that one move, is only tested.
 
 The proofs begin with the sheets and N as they were read, and with Python's answers. So a zone that's mistyped or missing a plot can still hide an exposed variety. They don't cover putting the report together: that it lists every exposed variety, with the reason that's meant for it, and prints the plan faithfully is only tested.
 
 **Only tested.**
-- Reading the sheets. Drawn sheets, with rows and columns in any order and look-alike names in any case, spacing, style of punctuation and form of accent, have to be read as they were meant. The warning about zones has to name just those that look alike.
+- Reading the sheets. Drawn sheets, with rows and columns in any order and look-alike names in any case, spacing, style of punctuation and form of accent, have to be read as they were meant. The warning about zones has to name just those that look alike. That matching names give the same plan rests on those tests.
 - The Python module, and passing data to it and back. The old plan in the report has to be the one that the module gives when it's called directly.
 - Printing. test/seasons.py audits the report's counts, exposed varieties, reasons, lists and stock against the sheets, for up to 4,000 varieties in 600 plots. test/resized.py does the same with `--resize`, for up to 1,300 varieties, and audits the marks on copies and the tubers planted.
-- Speed. With up to 40 tubers of each variety, a season of that size takes 4 to 15 seconds and up to 270 MB. With up to 400 and full plots it can take half a minute, and with thousands, many minutes. test/speed.py and slow/shapes.py limit the time for the first two. Resizing added under a second to seasons of that size, even with 10^15 tubers of a variety. It added 13 seconds to one that was built to need 300 rounds of rescues, and 25 to one whose zones were laid out so that 1,500 unplanted varieties try every plot in vain.
+- Speed. test/speed.py and slow/shapes.py limit the program's own time, without Python's, on many shapes of full-size season with up to 400 tubers of a variety.
 - That a good old plan, the search's exchanges and the steps of resizing pass the checks.
 - Which rescues are made, which varieties get a first copy and where, which copies are cut and by how much, and topping up. On drawn seasons, the plan has to be the same as that of a slow model, which tries every rescue and first copy, and handles one tuber at a time. The limit on the counts has to change only the plans that would have raised one.
-- That the smallest variety does as well as if no other could move, and that lone copies get only the room that's left.
-- That an exchange needs all of its moves, and that no single move or swap is left that would help without harming a variety. Both are tried on drawn seasons, with three communities and up to four copies of unequal sizes. The search can miss a longer exchange, so the new plan isn't always the best possible.
+- Which exchange is made. On drawn seasons, a move into empty places has to be the best of all such moves, and any other exchange has to be the one that a plain, slow search finds.
+- That the smallest variety, by its exact average, does as well as if no other could move, and that lone copies get only the room that's left.
+- That an exchange needs all of its moves, and that no single move or swap is left that would help without harming a variety. Both are tried on drawn seasons, with three communities and up to four copies of unequal sizes.

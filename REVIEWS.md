@@ -1,4 +1,5 @@
 # Reviews
+Each describes the commit that it names. The bugs of both have since been fixed, except that direction marks are still refused, and `«»` and U+2212 still get only a warning. README.md and NOTES.md say what holds today.
 
 ## 2027-01-08, of commit 9ac82ec
 No plan broke a rule of SPEC.md for the sheets as they were read, and nothing panicked. The bugs are in matching names and in speed.
