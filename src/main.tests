@@ -6,7 +6,11 @@ import ./old_module { OldModule }
 const example = embed "../example/"
 const example_report: [u8] = embed "../test/example.out"
 
-fn with_example(scene: fn()) { scenarios.run(main, autostart: false, files: example, scene) }
+pub fn with_files(files: [(Str, [u8])], scene: fn()) {
+  scenarios.run(main, autostart: false, files: files, scene)
+}
+
+fn with_example(scene: fn()) { with_files(example, scene) }
 
 test "the example" with scenarios {
   with_example(() => {
@@ -1167,343 +1171,6 @@ test "º and ° name one zone, which prints as it was first typed" with scenario
       Seed stock
         Variety  Copies  Planted  Reserved  Stock
         Puka     2 of 2        8         0      8
-      """,
-  )
-}
-
-test "a variety takes the one move that makes it safe" with scenarios {
-  season = Sheets {
-    varieties: """
-      Puka,8,0,2,3600,4300,-13.4,-71.8
-      """,
-    plots: """
-      P1,Amaru,3900,50,-13.41,-71.8
-      P2,Amaru,3900,50,-13.42,-71.8
-      P3,Amaru,3900,50,-13.43,-71.8
-      P4,Amaru,3900,50,-13.44,-71.8
-      """,
-    permissions: """
-      Puka,Amaru
-      """,
-    zones: """
-      Frost,P1
-      Frost,P2
-      Frost,P3
-      Hail,P1
-      Hail,P2
-      Blight,P1
-      Blight,P4
-      Flood,P3
-      Flood,P4
-      """,
-  }
-
-  expect_report(
-    season,
-    "",
-    """
-      Varieties that one zone's loss would wipe out
-        Zone lost              Old plan  New plan
-        Frost                         1         0
-        Hail                          1         0
-        Blight                        0         0
-        Flood                         0         0
-        (exposed to any zone)         1         0
-
-      No variety is still exposed.
-
-      Planting list for Amaru
-        P1: 0 of 50 tubers
-        P2: 4 of 50 tubers
-          Puka  4
-        P3: 0 of 50 tubers
-        P4: 4 of 50 tubers
-          Puka  4  (old plan: P1)
-
-      Seed stock
-        Variety  Copies  Planted  Reserved  Stock
-        Puka     2 of 2        8         0      8
-      """,
-  )
-}
-
-test "it takes that move with --resize too" with scenarios {
-  season = Sheets {
-    varieties: """
-      Puka,8,0,2,3600,4300,-13.4,-71.8
-      """,
-    plots: """
-      P1,Amaru,3900,50,-13.41,-71.8
-      P2,Amaru,3900,50,-13.42,-71.8
-      P3,Amaru,3900,50,-13.43,-71.8
-      P4,Amaru,3900,50,-13.44,-71.8
-      """,
-    permissions: """
-      Puka,Amaru
-      """,
-    zones: """
-      Frost,P1
-      Frost,P2
-      Frost,P3
-      Hail,P1
-      Hail,P2
-      Blight,P1
-      Blight,P4
-      Flood,P3
-      Flood,P4
-      """,
-  }
-
-  expect_report(
-    season,
-    "--resize 3",
-    """
-      Varieties that one zone's loss would wipe out
-        Zone lost              Old plan  New plan
-        Frost                         1         0
-        Hail                          1         0
-        Blight                        0         0
-        Flood                         0         0
-        (exposed to any zone)         1         0
-
-      No variety is still exposed.
-
-      Planting list for Amaru
-        P1: 0 of 50 tubers
-        P2: 4 of 50 tubers
-          Puka  4
-        P3: 0 of 50 tubers
-        P4: 4 of 50 tubers
-          Puka  4  (old plan: P1)
-
-      Seed stock
-        Variety  Copies  Planted  Reserved  Stock
-        Puka     2 of 2        8         0      8
-
-      Tubers planted: 8 in the old plan, 8 in the new
-      """,
-  )
-}
-
-test "a lone copy goes where it's exposed to the fewest zones" with scenarios {
-  season = Sheets {
-    varieties: """
-      Puka,4,0,1,3600,4300,-13.4,-71.8
-      """,
-    plots: """
-      P1,Amaru,3900,50,-13.41,-71.8
-      P2,Amaru,3900,50,-13.42,-71.8
-      P3,Amaru,3900,50,-13.43,-71.8
-      P4,Amaru,3900,50,-13.44,-71.8
-      """,
-    permissions: """
-      Puka,Amaru
-      """,
-    zones: """
-      Frost,P1
-      Frost,P2
-      Hail,P1
-      Hail,P2
-      Hail,P4
-      Blight,P1
-      Blight,P3
-      """,
-  }
-
-  expect_report(
-    season,
-    "",
-    """
-      Varieties that one zone's loss would wipe out
-        Zone lost              Old plan  New plan
-        Frost                         1         0
-        Hail                          1         0
-        Blight                        1         1
-        (exposed to any zone)         1         1
-
-      Varieties still exposed
-        Puka  Blight  only one copy was asked for
-
-      Planting list for Amaru
-        P1: 0 of 50 tubers
-        P2: 0 of 50 tubers
-        P3: 4 of 50 tubers
-          Puka  4  (old plan: P1)
-        P4: 0 of 50 tubers
-
-      Seed stock
-        Variety  Copies  Planted  Reserved  Stock
-        Puka     1 of 1        4         0      4
-      """,
-  )
-}
-
-test "of equally good moves, the last copy takes the one to the first plot" with scenarios {
-  season = Sheets {
-    varieties: """
-      Puka,9,0,2,3600,4300,-13.4,-71.8
-      """,
-    plots: """
-      P1,Amaru,3900,50,-13.41,-71.8
-      P2,Amaru,3900,50,-13.42,-71.8
-      P3,Amaru,3900,50,-13.43,-71.8
-      P4,Amaru,3900,50,-13.44,-71.8
-      P5,Amaru,3900,50,-13.45,-71.8
-      """,
-    permissions: """
-      Puka,Amaru
-      """,
-    zones: """
-      Frost,P1
-      Frost,P2
-      Frost,P3
-      Hail,P1
-      Hail,P2
-      Blight,P4
-      Blight,P5
-      """,
-  }
-
-  expect_report(
-    season,
-    "",
-    """
-      Varieties that one zone's loss would wipe out
-        Zone lost              Old plan  New plan
-        Frost                         1         0
-        Hail                          1         0
-        Blight                        0         0
-        (exposed to any zone)         1         0
-
-      No variety is still exposed.
-
-      Planting list for Amaru
-        P1: 5 of 50 tubers
-          Puka  5
-        P2: 0 of 50 tubers
-        P3: 0 of 50 tubers
-        P4: 4 of 50 tubers
-          Puka  4  (old plan: P2)
-        P5: 0 of 50 tubers
-
-      Seed stock
-        Variety  Copies  Planted  Reserved  Stock
-        Puka     2 of 2        9         0      9
-      """,
-  )
-}
-
-test "scarce room goes to an average planting of 3 before one of 3.5" with scenarios {
-  season = Sheets {
-    varieties: """
-      Puka,7,0,2,3600,4300,-13.4,-71.8
-      Yana,6,0,2,3600,4300,-13.4,-71.8
-      """,
-    plots: """
-      P1,Amaru,3900,50,-13.41,-71.8
-      P2,Amaru,3900,50,-13.42,-71.8
-      P3,Amaru,3900,3,-13.43,-71.8
-      """,
-    permissions: """
-      Puka,Amaru
-      Yana,Amaru
-      """,
-    zones: """
-      Frost,P1
-      Frost,P2
-      Hail,P3
-      """,
-  }
-
-  expect_report(
-    season,
-    "",
-    """
-      Varieties that one zone's loss would wipe out
-        Zone lost              Old plan  New plan
-        Frost                         2         1
-        Hail                          0         0
-        (exposed to any zone)         2         1
-
-      Varieties still exposed
-        Puka  Frost  no room was found for a safe copy
-
-      Planting list for Amaru
-        P1: 7 of 50 tubers
-          Puka  4
-          Yana  3
-        P2: 3 of 50 tubers
-          Puka  3
-        P3: 3 of 3 tubers
-          Yana  3  (old plan: P2)
-
-      Seed stock
-        Variety  Copies  Planted  Reserved  Stock
-        Puka     2 of 2        7         0      7
-        Yana     2 of 2        6         0      6
-      """,
-  )
-}
-
-test "of equal average plantings, the first in the sheet gets the room" with scenarios {
-  season = Sheets {
-    varieties: """
-      Puka,7,0,2,3600,4300,-13.4,-71.8
-      Yana,10,0,3,3600,4300,-13.4,-71.8
-      Qello,10,0,3,3600,4300,-13.4,-71.8
-      """,
-    plots: """
-      P1,Amaru,3900,50,-13.41,-71.8
-      P2,Amaru,3900,50,-13.42,-71.8
-      P3,Amaru,3900,50,-13.43,-71.8
-      P4,Amaru,3900,3,-13.44,-71.8
-      """,
-    permissions: """
-      Puka,Amaru
-      Qello,Amaru
-      Yana,Amaru
-      """,
-    zones: """
-      Frost,P1
-      Frost,P2
-      Frost,P3
-      Hail,P4
-      """,
-  }
-
-  expect_report(
-    season,
-    "",
-    """
-      Varieties that one zone's loss would wipe out
-        Zone lost              Old plan  New plan
-        Frost                         3         2
-        Hail                          0         0
-        (exposed to any zone)         3         2
-
-      Varieties still exposed
-        Puka   Frost  no room was found for a safe copy
-        Qello  Frost  no room was found for a safe copy
-
-      Planting list for Amaru
-        P1: 12 of 50 tubers
-          Puka   4
-          Yana   4
-          Qello  4
-        P2: 9 of 50 tubers
-          Puka   3
-          Yana   3
-          Qello  3
-        P3: 3 of 50 tubers
-          Qello  3
-        P4: 3 of 3 tubers
-          Yana  3  (old plan: P3)
-
-      Seed stock
-        Variety  Copies  Planted  Reserved  Stock
-        Puka     2 of 2        7         0      7
-        Yana     3 of 3       10         0     10
-        Qello    3 of 3       10         0     10
       """,
   )
 }
