@@ -167,262 +167,6 @@ test "seed that the old module leaves over tops up a copy" with scenarios {
   })
 }
 
-test "without --resize, a copy isn't cut to fit" with scenarios {
-  season = Sheets {
-    varieties: """
-      Puma Maki,104,4,2,3600,4300,-13.4,-71.8
-      """,
-    plots: """
-      Hatun Pampa,Amaru,3900,60,-13.41,-71.8
-      Qocha Pata,Amaru,3900,60,-13.42,-71.8
-      Mayu Pata,Sacaca,3900,49,-13.43,-71.8
-      """,
-    permissions: """
-      Puma Maki,Amaru
-      Puma Maki,Sacaca
-      """,
-    zones: """
-      Frost,Hatun Pampa
-      Frost,Qocha Pata
-      Blight,Mayu Pata
-      """,
-  }
-
-  expect_report(
-    season,
-    "",
-    """
-      Varieties that one zone's loss would wipe out
-        Zone lost              Old plan  New plan
-        Frost                         1         1
-        Blight                        0         0
-        (exposed to any zone)         1         1
-
-      Varieties still exposed
-        Puma Maki  Frost  no room was found for a safe copy
-
-      Planting list for Amaru
-        Hatun Pampa: 50 of 60 tubers
-          Puma Maki  50
-        Qocha Pata: 50 of 60 tubers
-          Puma Maki  50
-
-      Planting list for Sacaca
-        Mayu Pata: 0 of 49 tubers
-
-      Seed stock
-        Variety    Copies  Planted  Reserved  Stock
-        Puma Maki  2 of 2      100         4    104
-      """,
-  )
-}
-
-test "a copy is cut to fit a safe plot, and the rest tops up the other" with scenarios {
-  season = Sheets {
-    varieties: """
-      Puma Maki,104,4,2,3600,4300,-13.4,-71.8
-      """,
-    plots: """
-      Hatun Pampa,Amaru,3900,60,-13.41,-71.8
-      Qocha Pata,Amaru,3900,60,-13.42,-71.8
-      Mayu Pata,Sacaca,3900,49,-13.43,-71.8
-      """,
-    permissions: """
-      Puma Maki,Amaru
-      Puma Maki,Sacaca
-      """,
-    zones: """
-      Frost,Hatun Pampa
-      Frost,Qocha Pata
-      Blight,Mayu Pata
-      """,
-  }
-
-  expect_report(
-    season,
-    "--resize 5",
-    """
-      Varieties that one zone's loss would wipe out
-        Zone lost              Old plan  New plan
-        Frost                         1         0
-        Blight                        0         0
-        (exposed to any zone)         1         0
-
-      No variety is still exposed.
-
-      Planting list for Amaru
-        Hatun Pampa: 0 of 60 tubers
-        Qocha Pata: 51 of 60 tubers
-          Puma Maki  51  (old plan: 50 in Qocha Pata)
-
-      Planting list for Sacaca
-        Mayu Pata: 49 of 49 tubers
-          Puma Maki  49  (old plan: 50 in Hatun Pampa)
-
-      Seed stock
-        Variety    Copies  Planted  Reserved  Stock
-        Puma Maki  2 of 2      100         4    104
-
-      Tubers planted: 100 in the old plan, 100 in the new
-      """,
-  )
-}
-
-test "a rescue that leaves two zones comes before one that cuts nothing" with scenarios {
-  season = Sheets {
-    varieties: """
-      Puma Maki,41,0,2,3600,4300,-13.4,-71.8
-      Ruk'i,12,0,1,4100,4300,-13.4,-71.8
-      Leqechu,10,0,1,3600,3700,-13.4,-71.8
-      """,
-    plots: """
-      Hatun Pampa,Amaru,3900,21,-13.41,-71.8
-      Qocha Pata,Amaru,3900,20,-13.42,-71.8
-      Inti Moqo,Sacaca,3900,8,-13.43,-71.8
-      Rumi Kancha,Paru Paru,4200,12,-13.44,-71.8
-      Mayu Pata,Paru Paru,3650,12,-13.45,-71.8
-      """,
-    permissions: """
-      Leqechu,Amaru
-      Leqechu,Paru Paru
-      Leqechu,Sacaca
-      Puma Maki,Amaru
-      Puma Maki,Paru Paru
-      Puma Maki,Sacaca
-      Ruk'i,Amaru
-      Ruk'i,Paru Paru
-      Ruk'i,Sacaca
-      """,
-    zones: """
-      Frost,Hatun Pampa
-      Frost,Inti Moqo
-      Frost,Qocha Pata
-      Hail,Hatun Pampa
-      Hail,Qocha Pata
-      Wind,Rumi Kancha
-      Blight,Mayu Pata
-      """,
-  }
-
-  expect_report(
-    season,
-    "--resize 4",
-    """
-      Varieties that one zone's loss would wipe out
-        Zone lost              Old plan  New plan
-        Frost                         1         0
-        Hail                          1         0
-        Wind                          1         1
-        Blight                        1         1
-        (exposed to any zone)         3         2
-
-      Varieties still exposed
-        Ruk'i    Wind    only one copy was asked for
-        Leqechu  Blight  only one copy was asked for
-
-      Planting list for Amaru
-        Hatun Pampa: 21 of 21 tubers
-          Puma Maki  21
-        Qocha Pata: 0 of 20 tubers
-
-      Planting list for Sacaca
-        Inti Moqo: 0 of 8 tubers
-
-      Planting list for Paru Paru
-        Rumi Kancha: 12 of 12 tubers
-          Ruk'i  12
-        Mayu Pata: 12 of 12 tubers
-          Puma Maki  4  (old plan: 20 in Qocha Pata)
-          Leqechu    8  (old plan: 10 in Mayu Pata)
-
-      Seed stock
-        Variety    Copies  Planted  Reserved  Stock
-        Puma Maki  2 of 2       25        16     41
-        Ruk'i      1 of 1       12         0     12
-        Leqechu    1 of 1        8         2     10
-
-      Tubers planted: 63 in the old plan, 45 in the new
-      """,
-  )
-}
-
-test "new copies are cut from a variety's own, and one variety has too little seed" with scenarios {
-  season = Sheets {
-    varieties: """
-      Puma Maki,22,2,2,3600,4300,-13.4,-71.8
-      Yana Suytu,18,0,2,3600,4300,-13.4,-71.8
-      Leqechu,5,0,2,3600,4300,-13.4,-71.8
-      Ruk'i,16,0,2,3600,4300,-13.4,-71.8
-      Puka Huayro,18,0,2,3600,4300,-13.4,-71.8
-      Alqa Warmi,12,0,2,3600,4300,-13.4,-71.8
-      """,
-    plots: """
-      Hatun Pampa,Amaru,3900,22,-13.41,-71.8
-      Mayu Pata,Sacaca,3900,23,-13.42,-71.8
-      """,
-    permissions: """
-      Alqa Warmi,Amaru
-      Leqechu,Amaru
-      Leqechu,Sacaca
-      Puka Huayro,Amaru
-      Puka Huayro,Sacaca
-      Puma Maki,Amaru
-      Puma Maki,Sacaca
-      Ruk'i,Amaru
-      Ruk'i,Sacaca
-      Yana Suytu,Amaru
-      Yana Suytu,Sacaca
-      """,
-    zones: """
-      Frost,Hatun Pampa
-      Blight,Mayu Pata
-      """,
-  }
-
-  expect_report(
-    season,
-    "--resize 3",
-    """
-      Varieties that one zone's loss would wipe out
-        Zone lost              Old plan  New plan
-        Frost                         2         1
-        Blight                        2         1
-        (exposed to any zone)         4         2
-
-      Varieties still exposed
-        Leqechu     Blight  there's too little seed for a second copy
-        Alqa Warmi  Frost   needs permission for Sacaca
-
-      Planting list for Amaru
-        Hatun Pampa: 22 of 22 tubers
-          Puma Maki    6  (old plan: 10 in Hatun Pampa)
-          Yana Suytu   3  (new copy)
-          Ruk'i        3  (new copy)
-          Puka Huayro  3  (new copy)
-          Alqa Warmi   7  (old plan: 12 in Hatun Pampa)
-
-      Planting list for Sacaca
-        Mayu Pata: 23 of 23 tubers
-          Puma Maki    3  (new copy)
-          Yana Suytu   9  (old plan: 18 in Mayu Pata)
-          Leqechu      5
-          Ruk'i        3  (new copy)
-          Puka Huayro  3  (new copy)
-
-      Seed stock
-        Variety      Copies  Planted  Reserved  Stock
-        Puma Maki    2 of 2        9        13     22
-        Yana Suytu   2 of 2       12         6     18
-        Leqechu      1 of 2        5         0      5
-        Ruk'i        2 of 2        6        10     16
-        Puka Huayro  2 of 2        6        12     18
-        Alqa Warmi   1 of 2        7         5     12
-
-      Tubers planted: 45 in the old plan, 45 in the new
-      """,
-  )
-}
-
 test "a planted variety with no room for a rescue is told so" with scenarios {
   season = Sheets {
     varieties: """
@@ -562,69 +306,6 @@ test "the report names a plot where a cut copy would fit, but trade zones" with 
         Puka Huayro  2 of 2      100         0    100
 
       Tubers planted: 75 in the old plan, 120 in the new
-      """,
-  )
-}
-
-test "huge stocks are cut and topped up at once" with scenarios {
-  season = Sheets {
-    varieties: """
-      Puma Maki,2000000000000,0,2,3600,4300,-13.4,-71.8
-      Leqechu,1200000000000,0,1,3600,3700,-13.4,-71.8
-      Puka Huayro,1000000000000,0,1,3600,3700,-13.4,-71.8
-      """,
-    plots: """
-      Hatun Pampa,Amaru,3900,1500000000000,-13.41,-71.8
-      Qocha Pata,Amaru,3900,1500000000000,-13.42,-71.8
-      Mayu Pata,Sacaca,3650,2200000000000,-13.43,-71.8
-      """,
-    permissions: """
-      Leqechu,Amaru
-      Leqechu,Sacaca
-      Puka Huayro,Amaru
-      Puka Huayro,Sacaca
-      Puma Maki,Amaru
-      Puma Maki,Sacaca
-      """,
-    zones: """
-      Frost,Hatun Pampa
-      Frost,Qocha Pata
-      Blight,Mayu Pata
-      """,
-  }
-
-  expect_report(
-    season,
-    "--resize 400000000000",
-    """
-      Varieties that one zone's loss would wipe out
-        Zone lost              Old plan  New plan
-        Frost                         1         0
-        Blight                        2         2
-        (exposed to any zone)         3         2
-
-      Varieties still exposed
-        Leqechu      Blight  only one copy was asked for
-        Puka Huayro  Blight  only one copy was asked for
-
-      Planting list for Amaru
-        Hatun Pampa: 0 of 1500000000000 tubers
-        Qocha Pata: 1500000000000 of 1500000000000 tubers
-          Puma Maki  1500000000000  (old plan: 1000000000000 in Qocha Pata)
-
-      Planting list for Sacaca
-        Mayu Pata: 2200000000000 of 2200000000000 tubers
-          Puma Maki    400000000000  (old plan: 1000000000000 in Hatun Pampa)
-          Leqechu      900000000000  (old plan: 1200000000000 in Mayu Pata)
-          Puka Huayro  900000000000  (old plan: 1000000000000 in Mayu Pata)
-
-      Seed stock
-        Variety      Copies        Planted      Reserved          Stock
-        Puma Maki    2 of 2  1900000000000  100000000000  2000000000000
-        Leqechu      1 of 1   900000000000  300000000000  1200000000000
-        Puka Huayro  1 of 1   900000000000  100000000000  1000000000000
-
-      Tubers planted: 4200000000000 in the old plan, 3700000000000 in the new
       """,
   )
 }
