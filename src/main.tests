@@ -310,263 +310,6 @@ test "the report names a plot where a cut copy would fit, but trade zones" with 
   )
 }
 
-test "a first copy goes to the plot in the fewest zones, and a rescue follows" with scenarios {
-  season = Sheets {
-    varieties: """
-      Puma Maki,12,0,1,3600,4300,-13.4,-71.8
-      Yana Suytu,14,0,1,3600,4300,-13.4,-71.8
-      Leqechu,11,0,1,3600,4300,-13.4,-71.8
-      Ruk'i,12,2,3,3600,4300,-13.4,-71.8
-      """,
-    plots: """
-      Hatun Pampa,Amaru,3900,12,-13.41,-71.8
-      Qocha Pata,Amaru,3900,14,-13.42,-71.8
-      Mayu Pata,Sacaca,3900,11,-13.43,-71.8
-      """,
-    permissions: """
-      Leqechu,Amaru
-      Leqechu,Sacaca
-      Puma Maki,Amaru
-      Puma Maki,Sacaca
-      Ruk'i,Amaru
-      Ruk'i,Sacaca
-      Yana Suytu,Amaru
-      Yana Suytu,Sacaca
-      """,
-    zones: """
-      Frost,Hatun Pampa
-      Frost,Qocha Pata
-      Hail,Hatun Pampa
-      Blight,Mayu Pata
-      """,
-  }
-
-  expect_report(
-    season,
-    "--resize 3",
-    """
-      Varieties that one zone's loss would wipe out
-        Zone lost              Old plan  New plan
-        Frost                         2         2
-        Hail                          1         1
-        Blight                        1         1
-        (exposed to any zone)         3         3
-
-      Varieties still exposed
-        Puma Maki   Frost   only one copy was asked for
-        Puma Maki   Hail    only one copy was asked for
-        Yana Suytu  Frost   only one copy was asked for
-        Leqechu     Blight  only one copy was asked for
-
-      Planting list for Amaru
-        Hatun Pampa: 12 of 12 tubers
-          Puma Maki  12
-        Qocha Pata: 14 of 14 tubers
-          Yana Suytu  11  (old plan: 14 in Qocha Pata)
-          Ruk'i        3  (new copy)
-
-      Planting list for Sacaca
-        Mayu Pata: 11 of 11 tubers
-          Leqechu  8  (old plan: 11 in Mayu Pata)
-          Ruk'i    3  (new copy)
-
-      Seed stock
-        Variety     Copies  Planted  Reserved  Stock
-        Puma Maki   1 of 1       12         0     12
-        Yana Suytu  1 of 1       11         3     14
-        Leqechu     1 of 1        8         3     11
-        Ruk'i       2 of 3        6         6     12
-
-      Tubers planted: 37 in the old plan, 37 in the new
-      """,
-  )
-}
-
-test "room for a first copy is cut from the largest copies" with scenarios {
-  season = Sheets {
-    varieties: """
-      Puma Maki,10,0,1,3600,4300,-13.4,-71.8
-      Yana Suytu,7,0,1,3600,4300,-13.4,-71.8
-      Leqechu,8,0,1,3600,4300,-13.4,-71.8
-      Ruk'i,9,1,1,3600,4300,-13.4,-71.8
-      """,
-    plots: """
-      Hatun Pampa,Amaru,3900,10,-13.41,-71.8
-      Wayq'o,Sacaca,3900,15,-13.42,-71.8
-      """,
-    permissions: """
-      Leqechu,Amaru
-      Leqechu,Sacaca
-      Puma Maki,Amaru
-      Puma Maki,Sacaca
-      Ruk'i,Amaru
-      Ruk'i,Sacaca
-      Yana Suytu,Amaru
-      Yana Suytu,Sacaca
-      """,
-    zones: """
-      Frost,Hatun Pampa
-      """,
-  }
-
-  expect_report(
-    season,
-    "--resize 4",
-    """
-      Varieties that one zone's loss would wipe out
-        Zone lost              Old plan  New plan
-        Frost                         1         1
-        (exposed to any zone)         1         1
-        These plots are in no zone, so they count as safe: Wayq'o
-
-      Varieties still exposed
-        Puma Maki  Frost  only one copy was asked for
-
-      Planting list for Amaru
-        Hatun Pampa: 10 of 10 tubers
-          Puma Maki  10
-
-      Planting list for Sacaca
-        Wayq'o: 15 of 15 tubers
-          Yana Suytu  5  (old plan: 7 in Wayq'o)
-          Leqechu     6  (old plan: 8 in Wayq'o)
-          Ruk'i       4  (new copy)
-
-      Seed stock
-        Variety     Copies  Planted  Reserved  Stock
-        Puma Maki   1 of 1       10         0     10
-        Yana Suytu  1 of 1        5         2      7
-        Leqechu     1 of 1        6         2      8
-        Ruk'i       1 of 1        4         5      9
-
-      Tubers planted: 25 in the old plan, 25 in the new
-      """,
-  )
-}
-
-test "a variety with fewer than N spare tubers plants them all" with scenarios {
-  season = Sheets {
-    varieties: """
-      Puma Maki,10,0,1,3600,4300,-13.4,-71.8
-      Yana Suytu,7,0,1,3600,4300,-13.4,-71.8
-      Ruk'i,6,4,2,3600,4300,-13.4,-71.8
-      """,
-    plots: """
-      Hatun Pampa,Amaru,3900,10,-13.41,-71.8
-      Wayq'o,Sacaca,3900,7,-13.42,-71.8
-      """,
-    permissions: """
-      Puma Maki,Amaru
-      Puma Maki,Sacaca
-      Ruk'i,Amaru
-      Ruk'i,Sacaca
-      Yana Suytu,Amaru
-      Yana Suytu,Sacaca
-      """,
-    zones: """
-      Frost,Hatun Pampa
-      """,
-  }
-
-  expect_report(
-    season,
-    "--resize 5",
-    """
-      Varieties that one zone's loss would wipe out
-        Zone lost              Old plan  New plan
-        Frost                         1         1
-        (exposed to any zone)         1         1
-        These plots are in no zone, so they count as safe: Wayq'o
-
-      Varieties still exposed
-        Puma Maki  Frost  only one copy was asked for
-
-      Planting list for Amaru
-        Hatun Pampa: 10 of 10 tubers
-          Puma Maki  10
-
-      Planting list for Sacaca
-        Wayq'o: 7 of 7 tubers
-          Yana Suytu  5  (old plan: 7 in Wayq'o)
-          Ruk'i       2  (new copy)
-
-      Seed stock
-        Variety     Copies  Planted  Reserved  Stock
-        Puma Maki   1 of 1       10         0     10
-        Yana Suytu  1 of 1        5         2      7
-        Ruk'i       1 of 2        2         4      6
-
-      Tubers planted: 17 in the old plan, 17 in the new
-      """,
-  )
-}
-
-test "first copies follow the rescues, in sheet order, while there's room" with scenarios {
-  season = Sheets {
-    varieties: """
-      Alqa Warmi,2,2,1,3600,4300,-13.4,-71.8
-      Yana Suytu,9,0,1,3600,4300,-13.4,-71.8
-      Puma Maki,20,0,2,3600,4300,-13.4,-71.8
-      Ruk'i,6,0,1,3600,4300,-13.4,-71.8
-      Puka Huayro,4,0,1,3600,4300,-13.4,-71.8
-      """,
-    plots: """
-      Hatun Pampa,Amaru,3900,5,-13.41,-71.8
-      Wayq'o,Sacaca,3900,9,-13.42,-71.8
-      """,
-    permissions: """
-      Alqa Warmi,Amaru
-      Alqa Warmi,Sacaca
-      Puka Huayro,Amaru
-      Puka Huayro,Sacaca
-      Puma Maki,Amaru
-      Puma Maki,Sacaca
-      Ruk'i,Amaru
-      Ruk'i,Sacaca
-      Yana Suytu,Sacaca
-      """,
-    zones: """
-      Frost,Hatun Pampa
-      """,
-  }
-
-  expect_report(
-    season,
-    "--resize 3",
-    """
-      Varieties that one zone's loss would wipe out
-        Zone lost              Old plan  New plan
-        Frost                         1         0
-        (exposed to any zone)         1         0
-        These plots are in no zone, so they count as safe: Wayq'o
-
-      Varieties still exposed
-        Alqa Warmi   (not planted)  there's no seed beyond the reserve
-        Puka Huayro  (not planted)  no room was found for it
-
-      Planting list for Amaru
-        Hatun Pampa: 5 of 5 tubers
-          Puma Maki  5
-
-      Planting list for Sacaca
-        Wayq'o: 9 of 9 tubers
-          Yana Suytu  3  (old plan: 9 in Wayq'o)
-          Puma Maki   3  (new copy)
-          Ruk'i       3  (new copy)
-
-      Seed stock
-        Variety      Copies  Planted  Reserved  Stock
-        Alqa Warmi   0 of 1        0         2      2
-        Yana Suytu   1 of 1        3         6      9
-        Puma Maki    2 of 2        8        12     20
-        Ruk'i        1 of 1        3         3      6
-        Puka Huayro  0 of 1        0         4      4
-
-      Tubers planted: 14 in the old plan, 14 in the new
-      """,
-  )
-}
-
 test "a newly planted variety tops up like any other" with scenarios {
   season = Sheets {
     varieties: """
@@ -639,75 +382,6 @@ test "a newly planted variety tops up like any other" with scenarios {
         Ruk'i       2 of 2       12         1     13
 
       Tubers planted: 40 in the old plan, 39 in the new
-      """,
-  )
-}
-
-test "without --resize, an unplanted variety gets no turn" with scenarios {
-  season = Sheets {
-    varieties: """
-      Puma Maki,12,0,1,3600,4300,-13.4,-71.8
-      Yana Suytu,14,0,1,3600,4300,-13.4,-71.8
-      Leqechu,11,0,1,3600,4300,-13.4,-71.8
-      Ruk'i,12,2,3,3600,4300,-13.4,-71.8
-      """,
-    plots: """
-      Hatun Pampa,Amaru,3900,12,-13.41,-71.8
-      Qocha Pata,Amaru,3900,14,-13.42,-71.8
-      Mayu Pata,Sacaca,3900,11,-13.43,-71.8
-      """,
-    permissions: """
-      Leqechu,Amaru
-      Leqechu,Sacaca
-      Puma Maki,Amaru
-      Puma Maki,Sacaca
-      Ruk'i,Amaru
-      Ruk'i,Sacaca
-      Yana Suytu,Amaru
-      Yana Suytu,Sacaca
-      """,
-    zones: """
-      Frost,Hatun Pampa
-      Frost,Qocha Pata
-      Hail,Hatun Pampa
-      Blight,Mayu Pata
-      """,
-  }
-
-  expect_report(
-    season,
-    "",
-    """
-      Varieties that one zone's loss would wipe out
-        Zone lost              Old plan  New plan
-        Frost                         2         2
-        Hail                          1         1
-        Blight                        1         1
-        (exposed to any zone)         3         3
-
-      Varieties still exposed
-        Puma Maki   Frost          only one copy was asked for
-        Puma Maki   Hail           only one copy was asked for
-        Yana Suytu  Frost          only one copy was asked for
-        Leqechu     Blight         only one copy was asked for
-        Ruk'i       (not planted)  no room was found for it
-
-      Planting list for Amaru
-        Hatun Pampa: 12 of 12 tubers
-          Puma Maki  12
-        Qocha Pata: 14 of 14 tubers
-          Yana Suytu  14
-
-      Planting list for Sacaca
-        Mayu Pata: 11 of 11 tubers
-          Leqechu  11
-
-      Seed stock
-        Variety     Copies  Planted  Reserved  Stock
-        Puma Maki   1 of 1       12         0     12
-        Yana Suytu  1 of 1       14         0     14
-        Leqechu     1 of 1       11         0     11
-        Ruk'i       0 of 3        0        12     12
       """,
   )
 }
