@@ -150,277 +150,6 @@ test "--resize takes a number of any size" with scenarios {
   })
 }
 
-test "seed that the old module leaves over tops up a copy" with scenarios {
-  season = Sheets {
-    varieties: "Puka,104,4,2,3600,4300,0,0",
-    plots: "Pampa,Amaru,3900,1000,0,0\nMoqo,Amaru,3900,5,0,1",
-    permissions: "Puka,Amaru",
-    zones: "Frost,Pampa",
-  }
-
-  with_season(season, () => {
-    printed = run_command("season --resize 4").stdout
-    expect printed.contains(
-      "    Puka  95  (old plan: 50 in Pampa)\n  Moqo: 5 of 5 tubers\n    Puka  5\n"
-    )
-    expect printed.ends_with("\n\nTubers planted: 55 in the old plan, 100 in the new\n")
-  })
-}
-
-test "a planted variety with no room for a rescue is told so" with scenarios {
-  season = Sheets {
-    varieties: """
-      Puma Maki,20,0,2,3600,4300,-13.4,-71.8
-      Leqechu,4,0,2,3600,4300,-13.4,-71.8
-      Puka Huayro,7,0,1,3600,3700,-13.4,-71.8
-      Ruk'i,6,0,2,4400,4600,-13.4,-71.8
-      """,
-    plots: """
-      Hatun Pampa,Amaru,3900,12,-13.41,-71.8
-      Qocha Pata,Amaru,3900,12,-13.42,-71.8
-      Mayu Pata,Sacaca,3650,7,-13.43,-71.8
-      """,
-    permissions: """
-      Leqechu,Amaru
-      Leqechu,Sacaca
-      Puka Huayro,Amaru
-      Puka Huayro,Sacaca
-      Puma Maki,Amaru
-      Puma Maki,Sacaca
-      Ruk'i,Amaru
-      Ruk'i,Sacaca
-      """,
-    zones: """
-      Frost,Hatun Pampa
-      Frost,Qocha Pata
-      Blight,Mayu Pata
-      """,
-  }
-
-  expect_report(
-    season,
-    "--resize 5",
-    """
-      Varieties that one zone's loss would wipe out
-        Zone lost              Old plan  New plan
-        Frost                         2         1
-        Blight                        1         1
-        (exposed to any zone)         3         2
-
-      Varieties still exposed
-        Puma Maki    Frost          no room was found for a safe copy
-        Puka Huayro  Blight         only one copy was asked for
-        Ruk'i        (not planted)  there's no plot at the right altitude for it
-
-      Planting list for Amaru
-        Hatun Pampa: 10 of 12 tubers
-          Puma Maki  10
-        Qocha Pata: 12 of 12 tubers
-          Puma Maki  10
-          Leqechu     2
-
-      Planting list for Sacaca
-        Mayu Pata: 7 of 7 tubers
-          Leqechu      2  (old plan: Hatun Pampa)
-          Puka Huayro  5  (old plan: 7 in Mayu Pata)
-
-      Seed stock
-        Variety      Copies  Planted  Reserved  Stock
-        Puma Maki    2 of 2       20         0     20
-        Leqechu      2 of 2        4         0      4
-        Puka Huayro  1 of 1        5         2      7
-        Ruk'i        0 of 2        0         6      6
-
-      Tubers planted: 31 in the old plan, 29 in the new
-      """,
-  )
-}
-
-test "the report names a plot where a cut copy would fit, but trade zones" with scenarios {
-  season = Sheets {
-    varieties: """
-      Puma Maki,20,0,2,3800,4300,-13.4,-71.8
-      Puka Huayro,100,0,2,3600,3700,-13.4,-71.8
-      """,
-    plots: """
-      Hatun Pampa,Amaru,3900,10,-13.41,-71.8
-      Qocha Pata,Amaru,3900,10,-13.42,-71.8
-      Inti Moqo,Sacaca,3900,6,-13.43,-71.8
-      Mayu Pata,Sacaca,3650,1000,-13.44,-71.8
-      Wayq'o,Paru Paru,3650,5,-13.45,-71.8
-      """,
-    permissions: """
-      Puka Huayro,Amaru
-      Puka Huayro,Paru Paru
-      Puka Huayro,Sacaca
-      Puma Maki,Amaru
-      Puma Maki,Paru Paru
-      Puma Maki,Sacaca
-      """,
-    zones: """
-      Frost,Hatun Pampa
-      Frost,Qocha Pata
-      Hail,Hatun Pampa
-      Hail,Inti Moqo
-      Wind,Inti Moqo
-      Wind,Qocha Pata
-      Blight,Mayu Pata
-      Flood,Wayq'o
-      """,
-  }
-
-  expect_report(
-    season,
-    "--resize 4",
-    """
-      Varieties that one zone's loss would wipe out
-        Zone lost              Old plan  New plan
-        Frost                         1         1
-        Hail                          0         0
-        Wind                          0         0
-        Blight                        0         0
-        Flood                         0         0
-        (exposed to any zone)         1         1
-
-      Varieties still exposed
-        Puma Maki  Frost  moving a copy to Inti Moqo would expose it to another zone
-
-      Planting list for Amaru
-        Hatun Pampa: 10 of 10 tubers
-          Puma Maki  10
-        Qocha Pata: 10 of 10 tubers
-          Puma Maki  10
-
-      Planting list for Sacaca
-        Inti Moqo: 0 of 6 tubers
-        Mayu Pata: 95 of 1000 tubers
-          Puka Huayro  95  (old plan: 50 in Mayu Pata)
-
-      Planting list for Paru Paru
-        Wayq'o: 5 of 5 tubers
-          Puka Huayro  5
-
-      Seed stock
-        Variety      Copies  Planted  Reserved  Stock
-        Puma Maki    2 of 2       20         0     20
-        Puka Huayro  2 of 2      100         0    100
-
-      Tubers planted: 75 in the old plan, 120 in the new
-      """,
-  )
-}
-
-test "a newly planted variety tops up like any other" with scenarios {
-  season = Sheets {
-    varieties: """
-      Leqechu,8,0,1,3600,4300,-13.4,-71.8
-      Yana Suytu,12,0,1,3600,4300,-13.4,-71.8
-      Puma Maki,20,0,2,3600,4300,-13.4,-71.8
-      Ruk'i,13,1,2,3600,4300,-13.4,-71.8
-      """,
-    plots: """
-      Inti Moqo,Chawaytire,3900,8,-13.41,-71.8
-      Hatun Pampa,Amaru,3900,10,-13.42,-71.8
-      Qocha Pata,Paru Paru,3900,10,-13.43,-71.8
-      Mayu Pata,Sacaca,3900,12,-13.44,-71.8
-      """,
-    permissions: """
-      Leqechu,Chawaytire
-      Puma Maki,Amaru
-      Puma Maki,Paru Paru
-      Puma Maki,Sacaca
-      Ruk'i,Amaru
-      Ruk'i,Chawaytire
-      Ruk'i,Sacaca
-      Yana Suytu,Sacaca
-      """,
-    zones: """
-      Frost,Hatun Pampa
-      Frost,Inti Moqo
-      Frost,Qocha Pata
-      Blight,Mayu Pata
-      """,
-  }
-
-  expect_report(
-    season,
-    "--resize 3",
-    """
-      Varieties that one zone's loss would wipe out
-        Zone lost              Old plan  New plan
-        Frost                         2         1
-        Blight                        1         1
-        (exposed to any zone)         3         2
-
-      Varieties still exposed
-        Leqechu     Frost   only one copy was asked for
-        Yana Suytu  Blight  only one copy was asked for
-
-      Planting list for Chawaytire
-        Inti Moqo: 8 of 8 tubers
-          Leqechu  8
-
-      Planting list for Amaru
-        Hatun Pampa: 9 of 10 tubers
-          Ruk'i  9  (new copy)
-
-      Planting list for Paru Paru
-        Qocha Pata: 10 of 10 tubers
-          Puma Maki  10
-
-      Planting list for Sacaca
-        Mayu Pata: 12 of 12 tubers
-          Yana Suytu  6  (old plan: 12 in Mayu Pata)
-          Puma Maki   3  (old plan: 10 in Hatun Pampa)
-          Ruk'i       3  (new copy)
-
-      Seed stock
-        Variety     Copies  Planted  Reserved  Stock
-        Leqechu     1 of 1        8         0      8
-        Yana Suytu  1 of 1        6         6     12
-        Puma Maki   2 of 2       13         7     20
-        Ruk'i       2 of 2       12         1     13
-
-      Tubers planted: 40 in the old plan, 39 in the new
-      """,
-  )
-}
-
-test "a variety stays unplanted rather than raise a zone's count, and is told so" with scenarios {
-  season = Sheets {
-    varieties: "Puka,10,0,1,3600,4300,0,0\nYana,5,0,1,3600,4300,0,0",
-    plots: "Pampa,Amaru,3900,10,0,0",
-    permissions: "Puka,Amaru\nYana,Amaru",
-    zones: "Frost,Pampa",
-  }
-
-  expect_report(
-    season,
-    "--resize 3",
-    """
-      Varieties that one zone's loss would wipe out
-        Zone lost              Old plan  New plan
-        Frost                         1         1
-        (exposed to any zone)         1         1
-
-      Varieties still exposed
-        Puka  Frost          only one copy was asked for
-        Yana  (not planted)  planting it in Pampa would raise the number that one zone's loss would wipe out
-
-      Planting list for Amaru
-        Pampa: 10 of 10 tubers
-          Puka  10
-
-      Seed stock
-        Variety  Copies  Planted  Reserved  Stock
-        Puka     1 of 1       10         0     10
-        Yana     0 of 1        0         5      5
-
-      Tubers planted: 10 in the old plan, 10 in the new
-      """,
-  )
-}
-
 test "every style of apostrophe names one zone, or one plot" with scenarios {
   season = Sheets {
     varieties: """

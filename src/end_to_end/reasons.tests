@@ -1,0 +1,134 @@
+// What the report tells the growers about a variety that is still exposed.
+import server/scenarios
+import ./seasons { Season, plot, variety }
+
+test "a planted variety with no room for a rescue is told so" with scenarios {
+  season = Season {
+    varieties: [
+      variety("Puma Maki", stock: 20),
+      variety("Leqechu", stock: 4),
+      variety("Puka Huayro", stock: 7, copies: 1, altitudes: (3600, 3700)),
+      variety("Ruk'i", stock: 6, altitudes: (4400, 4600)),
+    ],
+    plots: [
+      plot("Hatun Pampa", capacity: 12, zones: ["Frost"]),
+      plot("Qocha Pata", capacity: 12, zones: ["Frost"]),
+      plot("Mayu Pata", capacity: 7, zones: ["Blight"], community: "Sacaca", altitude: 3650),
+    ],
+  }
+
+  expect season.report(resize: 5) == """
+    Varieties that one zone's loss would wipe out
+      Zone lost              Old plan  New plan
+      Frost                         2         1
+      Blight                        1         1
+      (exposed to any zone)         3         2
+
+    Varieties still exposed
+      Puma Maki    Frost          no room was found for a safe copy
+      Puka Huayro  Blight         only one copy was asked for
+      Ruk'i        (not planted)  there's no plot at the right altitude for it
+
+    Planting list for Amaru
+      Hatun Pampa: 10 of 12 tubers
+        Puma Maki  10
+      Qocha Pata: 12 of 12 tubers
+        Puma Maki  10
+        Leqechu     2
+
+    Planting list for Sacaca
+      Mayu Pata: 7 of 7 tubers
+        Leqechu      2  (old plan: Hatun Pampa)
+        Puka Huayro  5  (old plan: 7 in Mayu Pata)
+
+    Seed stock
+      Variety      Copies  Planted  Reserved  Stock
+      Puma Maki    2 of 2       20         0     20
+      Leqechu      2 of 2        4         0      4
+      Puka Huayro  1 of 1        5         2      7
+      Ruk'i        0 of 2        0         6      6
+
+    Tubers planted: 31 in the old plan, 29 in the new
+    """
+}
+
+test "the report names a plot where a cut copy would fit, but trade zones" with scenarios {
+  season = Season {
+    varieties: [
+      variety("Puma Maki", stock: 20, altitudes: (3800, 4300)),
+      variety("Puka Huayro", stock: 100, altitudes: (3600, 3700)),
+    ],
+    plots: [
+      plot("Hatun Pampa", capacity: 10, zones: ["Frost", "Hail"]),
+      plot("Qocha Pata", capacity: 10, zones: ["Frost", "Wind"]),
+      plot("Inti Moqo", capacity: 6, zones: ["Hail", "Wind"], community: "Sacaca"),
+      plot("Mayu Pata", capacity: 1000, zones: ["Blight"], community: "Sacaca", altitude: 3650),
+      plot("Wayq'o", capacity: 5, zones: ["Flood"], community: "Paru Paru", altitude: 3650),
+    ],
+  }
+
+  expect season.report(resize: 4) == """
+    Varieties that one zone's loss would wipe out
+      Zone lost              Old plan  New plan
+      Frost                         1         1
+      Hail                          0         0
+      Wind                          0         0
+      Blight                        0         0
+      Flood                         0         0
+      (exposed to any zone)         1         1
+
+    Varieties still exposed
+      Puma Maki  Frost  moving a copy to Inti Moqo would expose it to another zone
+
+    Planting list for Amaru
+      Hatun Pampa: 10 of 10 tubers
+        Puma Maki  10
+      Qocha Pata: 10 of 10 tubers
+        Puma Maki  10
+
+    Planting list for Sacaca
+      Inti Moqo: 0 of 6 tubers
+      Mayu Pata: 95 of 1000 tubers
+        Puka Huayro  95  (old plan: 50 in Mayu Pata)
+
+    Planting list for Paru Paru
+      Wayq'o: 5 of 5 tubers
+        Puka Huayro  5
+
+    Seed stock
+      Variety      Copies  Planted  Reserved  Stock
+      Puma Maki    2 of 2       20         0     20
+      Puka Huayro  2 of 2      100         0    100
+
+    Tubers planted: 75 in the old plan, 120 in the new
+    """
+}
+
+test "a variety stays unplanted rather than raise a zone's count, and is told so" with scenarios {
+  season = Season {
+    varieties: [variety("Puka", stock: 10, copies: 1), variety("Yana", stock: 5, copies: 1)],
+    plots: [plot("Pampa", capacity: 10, zones: ["Frost"])],
+  }
+
+  expect season.report(resize: 3) == """
+    Varieties that one zone's loss would wipe out
+      Zone lost              Old plan  New plan
+      Frost                         1         1
+      (exposed to any zone)         1         1
+
+    Varieties still exposed
+      Puka  Frost          only one copy was asked for
+      Yana  (not planted)  planting it in Pampa would raise the number that one zone's loss would wipe out
+
+    Planting list for Amaru
+      Pampa: 10 of 10 tubers
+        Puka  10
+
+    Seed stock
+      Variety  Copies  Planted  Reserved  Stock
+      Puka     1 of 1       10         0     10
+      Yana     0 of 1        0         5      5
+
+    Tubers planted: 10 in the old plan, 10 in the new
+    """
+}
