@@ -1,6 +1,7 @@
 // What the report tells the growers about a variety that is still exposed.
-import server/scenarios
-import ./seasons { Season, plot, variety }
+import server/scenarios { run_command, write_file }
+import ../main { with_example }
+import ./seasons { Season, plot, variety, variety_columns }
 
 test "a planted variety with no room for a rescue is told so" with scenarios {
   season = Season {
@@ -131,4 +132,18 @@ test "a variety stays unplanted rather than raise a zone's count, and is told so
 
     Tubers planted: 10 in the old plan, 10 in the new
     """
+}
+
+test "a variety with no permission stays in reserve, and is listed as exposed" with scenarios {
+  with_example(() => {
+    write_file(
+      "varieties.csv",
+      "{variety_columns}\nPuka,9,1,2,3700,3900,0,0\nYana,9,1,1,3750,3750,0,0\n",
+    )
+    write_file("permissions.csv", "variety,community\nYana,Sacaca\n")
+    lines = run_command(".").stdout.lines().map(line => line.words().list().join(" "))
+    expect lines.has("Puka (not planted) needs permission for Sacaca or Paru Paru")
+    expect lines.has("Puka 0 of 2 0 9 9")
+    expect lines.has("Yana River blight only one copy was asked for")
+  })
 }

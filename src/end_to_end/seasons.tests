@@ -5,6 +5,9 @@ import server/scenarios { CommandResult, run_command, write_file }
 import ../main
 import ../sheets { Sheets }
 
+pub const variety_columns =
+  "variety,stock,reserve,copies,min_altitude,max_altitude,latitude,longitude"
+
 // The plots are listed nearest first, which is the order in which the old module fills them.
 pub data Season { varieties: List<Variety>, plots: List<Plot> }
 
@@ -42,7 +45,7 @@ pub fn plot(
 
 pub fn Season.sheets(self) -> Sheets {
   var sheets = Sheets {
-    varieties: "variety,stock,reserve,copies,min_altitude,max_altitude,latitude,longitude\n",
+    varieties: "{variety_columns}\n",
     plots: "plot,community,altitude,capacity,latitude,longitude\n",
     permissions: "variety,community\n",
     zones: "zone,plot\n",
