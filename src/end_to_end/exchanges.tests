@@ -195,3 +195,92 @@ test "of equal average plantings, the first in the sheet gets the room" with sce
       Qello    3 of 3       10         0     10
     """
 }
+
+test "two full plots trade plantings, which saves both varieties" with scenarios {
+  season = Season {
+    varieties: [
+      variety("Puka", stock: 8, altitudes: (3800, 4300)),
+      variety("Yana", stock: 8, altitudes: (3600, 4000)),
+    ],
+    plots: [
+      plot("P1", capacity: 4, zones: ["Frost"], altitude: 4200),
+      plot("P2", capacity: 4, zones: ["Blight"]),
+      plot("P3", capacity: 4, zones: ["Frost"], community: "Sacaca"),
+      plot("P4", capacity: 4, zones: ["Blight"], community: "Sacaca", altitude: 3650),
+    ],
+  }
+
+  expect season.report() == """
+    Varieties that one zone's loss would wipe out
+      Zone lost              Old plan  New plan
+      Frost                         1         0
+      Blight                        1         0
+      (exposed to any zone)         2         0
+
+    No variety is still exposed.
+
+    Planting list for Amaru
+      P1: 4 of 4 tubers
+        Puka  4
+      P2: 4 of 4 tubers
+        Puka  4  (old plan: P3)
+
+    Planting list for Sacaca
+      P3: 4 of 4 tubers
+        Yana  4  (old plan: P2)
+      P4: 4 of 4 tubers
+        Yana  4
+
+    Seed stock
+      Variety  Copies  Planted  Reserved  Stock
+      Puka     2 of 2        8         0      8
+      Yana     2 of 2        8         0      8
+    """
+}
+
+test "a large planting trades places with two small ones" with scenarios {
+  season = Season {
+    varieties: [
+      variety("Puka", stock: 8, altitudes: (3800, 4300)),
+      variety("Yana", stock: 4, altitudes: (3600, 4000)),
+      variety("Qello", stock: 4, altitudes: (3600, 4000)),
+    ],
+    plots: [
+      plot("P1", capacity: 4, zones: ["Frost"], altitude: 4200),
+      plot("P2", capacity: 4, zones: ["Blight"]),
+      plot("P3", capacity: 4, zones: ["Hail"], community: "Sacaca", altitude: 3650),
+      plot("P4", capacity: 4, zones: ["Frost"], community: "Sacaca"),
+    ],
+  }
+
+  expect season.report() == """
+    Varieties that one zone's loss would wipe out
+      Zone lost              Old plan  New plan
+      Frost                         1         0
+      Blight                        0         0
+      Hail                          0         0
+      (exposed to any zone)         1         0
+
+    No variety is still exposed.
+
+    Planting list for Amaru
+      P1: 4 of 4 tubers
+        Puka  4
+      P2: 4 of 4 tubers
+        Puka  4  (old plan: P4)
+
+    Planting list for Sacaca
+      P3: 4 of 4 tubers
+        Yana   2
+        Qello  2
+      P4: 4 of 4 tubers
+        Yana   2  (old plan: P2)
+        Qello  2  (old plan: P2)
+
+    Seed stock
+      Variety  Copies  Planted  Reserved  Stock
+      Puka     2 of 2        8         0      8
+      Yana     2 of 2        4         0      4
+      Qello    2 of 2        4         0      4
+    """
+}

@@ -1,8 +1,8 @@
 // Which ways of typing a name match, and which only get a warning.
-import server/scenarios { read_file, run_command, write_file }
+import server/scenarios { CommandResult, read_file, run_command, write_file }
 import ../main { example_report, with_example }
 import ../sheets { Sheets }
-import ./seasons { Season, plot, report_on, variety }
+import ./seasons { Season, plot, report_on, run_on, variety }
 
 test "every style of apostrophe names one zone, or one plot" with scenarios {
   season = Season {
@@ -119,4 +119,19 @@ test "zones whose names differ only by an accent are pointed out" with scenarios
       "  These zones have nearly the same name, but were tested apart: \"Plateau frost\" and \"Platéau frost\"\n"
     )
   })
+}
+
+test "two plots whose names match are refused, even in different communities" with scenarios {
+  season = Season {
+    varieties: [variety("Puka", stock: 8)],
+    plots: [
+      plot("Lote Nº 1", capacity: 9, zones: ["Frost"]),
+      plot("lote n° 1", capacity: 9, community: "Sacaca"),
+    ],
+  }
+
+  expect run_on(season.sheets()) == CommandResult {
+    exit_code: 2,
+    stderr: "papas: plots.csv: the plot \"lote n° 1\" is listed twice, on line 3\n",
+  }
 }

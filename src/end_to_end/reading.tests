@@ -1,7 +1,8 @@
 // What the command makes of sheets that are missing, mistaken or untidy.
 import server/scenarios { CommandResult, run_command, write_file }
 import ../main { with_example }
-import ./seasons { variety_columns }
+import ../sheets { Sheets }
+import ./seasons { Season, plot, report_on, run_on, variety, variety_columns }
 
 test "a missing or mistaken sheet gives no plan" with scenarios {
   with_example(() => {
@@ -31,4 +32,41 @@ test "plots that are in no zone are named" with scenarios {
     write_file("zones.csv", "zone,plot\nFrost,Hatun Pampa\nFrost,Qocha Pata\nFrost,Wayq'o\n")
     expect run_command(".").stdout.contains("so they count as safe: Mayu Pata, Inti Moqo\n")
   })
+}
+
+test "untidy sheets give the same report as tidy ones" with scenarios {
+  season = Season {
+    varieties: [
+      variety("Puka", stock: 8, altitudes: (3800, 4300)),
+      variety("Yana", stock: 8, altitudes: (3600, 4000)),
+    ],
+    plots: [
+      plot("P1", capacity: 4, zones: ["Frost"], altitude: 4200),
+      plot("P2", capacity: 4, zones: ["Blight"]),
+      plot("P3", capacity: 4, zones: ["Frost"], community: "Sacaca"),
+      plot("P4", capacity: 4, zones: ["Blight"], community: "Sacaca", altitude: 3650),
+    ],
+  }
+
+  untidy = Sheets {
+    ..season.sheets(),
+    permissions: "community,variety\nAMARU,puka\nsacaca,Puka\nAmaru,YANA\nSacaca, Yana\nAmaru,Puka\n",
+    zones: "\u{feff}Plot, Zone,Notes\r\nP1,Frost,\"bad in June, again\"\r\n,,\r\n p3 ,FROST,\r\n"
+      + "P2,Blight,\r\nP4,blight,\r\nP1,Frost,\r\n",
+  }
+
+  expect report_on(untidy) == season.report()
+}
+
+test "a zone with an unknown plot is refused, though its other rows are right" with scenarios {
+  season = Season {
+    varieties: [variety("Puka", stock: 8)],
+    plots: [plot("P1", capacity: 9), plot("P2", capacity: 9)],
+  }
+
+  expect run_on(Sheets { ..season.sheets(), zones: "zone,plot\nFrost,P1\nFrost,P9\n" })
+    == CommandResult {
+      exit_code: 2,
+      stderr: "papas: zones.csv: there's no plot \"P9\", on line 3\n",
+    }
 }

@@ -108,7 +108,7 @@ test "the report names a plot where a cut copy would fit, but trade zones" with 
 test "a variety stays unplanted rather than raise a zone's count, and is told so" with scenarios {
   season = Season {
     varieties: [variety("Puka", stock: 10, copies: 1), variety("Yana", stock: 5, copies: 1)],
-    plots: [plot("Pampa", capacity: 10, zones: ["Frost"])],
+    plots: [plot("P1", capacity: 10, zones: ["Frost"])],
   }
 
   expect season.report(resize: 3) == """
@@ -119,10 +119,10 @@ test "a variety stays unplanted rather than raise a zone's count, and is told so
 
     Varieties still exposed
       Puka  Frost          only one copy was asked for
-      Yana  (not planted)  planting it in Pampa would raise the number that one zone's loss would wipe out
+      Yana  (not planted)  planting it in P1 would raise the number that one zone's loss would wipe out
 
     Planting list for Amaru
-      Pampa: 10 of 10 tubers
+      P1: 10 of 10 tubers
         Puka  10
 
     Seed stock
@@ -146,4 +146,90 @@ test "a variety with no permission stays in reserve, and is listed as exposed" w
     expect lines.has("Puka 0 of 2 0 9 9")
     expect lines.has("Yana River blight only one copy was asked for")
   })
+}
+
+test "one variety needs permission, another has one tuber, and two zones look alike"
+    with scenarios {
+  season = Season {
+    varieties: [
+      variety("Puka", stock: 9, reserve: 1, only_in: ["Amaru"]),
+      variety("Yana", stock: 3, reserve: 2, only_in: ["Amaru"]),
+    ],
+    plots: [
+      plot("P1", capacity: 9, zones: ["Frost"]),
+      plot("P2", capacity: 9, zones: ["Frost"]),
+      plot("P3", capacity: 9, zones: ["Río alto"], community: "Sacaca"),
+      plot("P4", capacity: 9, zones: ["Rio alto"], community: "Paru Paru"),
+    ],
+  }
+
+  expect season.report() == """
+    Varieties that one zone's loss would wipe out
+      Zone lost              Old plan  New plan
+      Frost                         2         2
+      Río alto                      0         0
+      Rio alto                      0         0
+      (exposed to any zone)         2         2
+      These zones have nearly the same name, but were tested apart: "Río alto" and "Rio alto"
+
+    Varieties still exposed
+      Puka  Frost  needs permission for Sacaca or Paru Paru
+      Yana  Frost  there's only one tuber to plant
+
+    Planting list for Amaru
+      P1: 5 of 9 tubers
+        Puka  4
+        Yana  1
+      P2: 4 of 9 tubers
+        Puka  4
+
+    Planting list for Sacaca
+      P3: 0 of 9 tubers
+
+    Planting list for Paru Paru
+      P4: 0 of 9 tubers
+
+    Seed stock
+      Variety  Copies  Planted  Reserved  Stock
+      Puka     2 of 2        8         1      9
+      Yana     1 of 2        1         2      3
+    """
+}
+
+test "an unplanted variety is pointed to places that an exchange has emptied" with scenarios {
+  season = Season {
+    varieties: [
+      variety("Puka", stock: 4, copies: 1, altitudes: (3900, 4000)),
+      variety("Yana", stock: 9, copies: 1, altitudes: (3800, 3900)),
+    ],
+    plots: [
+      plot("P1", capacity: 4, zones: ["Frost"]),
+      plot("P2", capacity: 4, altitude: 4000),
+      plot("P3", capacity: 0, altitude: 3800),
+    ],
+  }
+
+  expect season.report(resize: 5) == """
+    Varieties that one zone's loss would wipe out
+      Zone lost              Old plan  New plan
+      Frost                         1         0
+      (exposed to any zone)         1         0
+      These plots are in no zone, so they count as safe: P2, P3
+
+    Varieties still exposed
+      Yana  (not planted)  some of its spare seed would now fit in P1
+
+    Planting list for Amaru
+      P1: 0 of 4 tubers
+      P2: 4 of 4 tubers
+        Puka  4  (old plan: P1)
+      P3: 0 of 0 tubers
+
+    Seed stock
+      Variety  Copies  Planted  Reserved  Stock
+      Puka     1 of 1        4         0      4
+      Yana     0 of 1        0         9      9
+
+    Tubers planted: 4 in the old plan, 4 in the new
+    """
 }
