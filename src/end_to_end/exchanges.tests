@@ -196,8 +196,9 @@ test "of equal average plantings, the first in the sheet gets the room" with sce
     """
 }
 
-test "two full plots trade plantings, which saves both varieties" with scenarios {
-  season = Season {
+// The old plan has Puka in both plots of Frost, and Yana in both of Blight.
+pub fn with_four_full_plots() -> Season {
+  Season {
     varieties: [
       variety("Puka", stock: 8, altitudes: (3800, 4300)),
       variety("Yana", stock: 8, altitudes: (3600, 4000)),
@@ -209,8 +210,10 @@ test "two full plots trade plantings, which saves both varieties" with scenarios
       plot("P4", capacity: 4, zones: ["Blight"], community: "Sacaca", altitude: 3650),
     ],
   }
+}
 
-  expect season.report() == """
+test "two full plots trade plantings, which saves both varieties" with scenarios {
+  expect with_four_full_plots().report() == """
     Varieties that one zone's loss would wipe out
       Zone lost              Old plan  New plan
       Frost                         1         0

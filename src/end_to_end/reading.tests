@@ -2,6 +2,7 @@
 import server/scenarios { CommandResult, run_command, write_file }
 import ../main { with_example }
 import ../sheets { Sheets }
+import ./exchanges
 import ./seasons { Season, plot, report_on, run_on, variety, variety_columns }
 
 test "a missing or mistaken sheet gives no plan" with scenarios {
@@ -35,19 +36,7 @@ test "plots that are in no zone are named" with scenarios {
 }
 
 test "untidy sheets give the same report as tidy ones" with scenarios {
-  season = Season {
-    varieties: [
-      variety("Puka", stock: 8, altitudes: (3800, 4300)),
-      variety("Yana", stock: 8, altitudes: (3600, 4000)),
-    ],
-    plots: [
-      plot("P1", capacity: 4, zones: ["Frost"], altitude: 4200),
-      plot("P2", capacity: 4, zones: ["Blight"]),
-      plot("P3", capacity: 4, zones: ["Frost"], community: "Sacaca"),
-      plot("P4", capacity: 4, zones: ["Blight"], community: "Sacaca", altitude: 3650),
-    ],
-  }
-
+  season = exchanges.with_four_full_plots()
   untidy = Sheets {
     ..season.sheets(),
     permissions: "community,variety\nAMARU,puka\nsacaca,Puka\nAmaru,YANA\nSacaca, Yana\nAmaru,Puka\n",
