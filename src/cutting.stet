@@ -11,6 +11,11 @@ fn surplus(planting: Planting, min_copy: Positive) -> Size {
   planting.tubers - kept(planting, min_copy)
 }
 
+// Returns how many tubers have to be cut from the other copies in its plot, for this one to fit.
+pub fn from_others(plan: Plan, arrival: Planting) -> Size {
+  max(arrival.tubers - plan.empty_places(arrival.plot), 0)
+}
+
 // The variety's spare seed, plus what cutting its own copies could free.
 pub spec fn seed_for_rescue(plan: Plan, variety: VarietyId, min_copy: Positive) -> Int {
   plan.allotments[variety].reserved

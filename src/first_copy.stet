@@ -3,7 +3,8 @@ import ./cutting
 import ./exposure
 import ./headroom { Headroom }
 import ./plan { Plan, Planting }
-import ./rescue { Land }
+import ./land { Land }
+import ./rescue_choice
 import ./survey { PlotId, Positive, VarietyId }
 
 // The plot is permitted and suitable, and could make room for the unplanted variety's first copy.
@@ -50,10 +51,8 @@ pub fn best(plan: Plan, land: Land, headroom: Headroom, variety: VarietyId) -> P
   // No rescue gets out of a zone that has all of these plots, so this saves forecasting each.
   if not headroom.allows(exposure.threats(possible, plots)) { return none }
 
-  possible.sort_by(first => {
-    cut_from_others = max(first.tubers - plan.empty_places(first.plot), 0)
-    (plots[first.plot].zones.size, cut_from_others, first.plot)
-  })
-
-  possible.first_where(first => headroom.allows(land.forecast(plan, variety, first)))
+  possible.sort_by(
+    first => (plots[first.plot].zones.size, cutting.from_others(plan, first), first.plot)
+  )
+  possible.first_where(first => headroom.allows(rescue_choice.forecast(plan, land, variety, first)))
 }

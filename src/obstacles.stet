@@ -2,7 +2,7 @@
 import ./cutting
 import ./first_copy
 import ./plan { Plan }
-import ./rescue { Land }
+import ./land { Land }
 import ./survey { PlotId, Positive, VarietyId, ZoneId }
 
 pub type Obstacle =

@@ -239,6 +239,21 @@ pub fn Plan.copies_of(self, variety: VarietyId) -> List<CopyId> {
     .sorted_by(id => @planting(id).plot)
 }
 
+// The copies in each plot.
+pub type Residents = List<List<CopyId>>
+
+// Each plot's are in the order of the sheet of varieties.
+pub fn Plan.residents(self) -> Residents {
+  var residents = List.filled(@survey.plots.size, List<CopyId>())
+  for variety, allotment in @allotments {
+    for index, planting in allotment.plantings {
+      residents[planting.plot].push(CopyId { variety, index })
+    }
+  }
+
+  residents
+}
+
 pub spec fn only_changes(variety: VarietyId, before: Plan, after: Plan) -> Bool {
   identical(after.survey, before.survey)
     and identical(after.suitable, before.suitable)

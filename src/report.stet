@@ -3,7 +3,7 @@ import unicode { Align }
 import ./exposure
 import ./obstacles { Obstacle }
 import ./plan { Plan, Planting }
-import ./rescue { Land }
+import ./land { Land }
 import ./resize
 import ./spelling
 import ./spread

@@ -5,8 +5,9 @@ import ./exposure { is_no_worse, is_saved, raises_no_count, saves_a_variety, tot
 import ./first_copy
 import ./headroom { Headroom }
 import ./leveling { Column }
-import ./plan { CopyId, Plan, Planting }
-import ./rescue { Land, Rescue }
+import ./plan { CopyId, Move, Plan, Planting }
+import ./land { Land }
+import ./rescue_choice { Rescue }
 import ./spread
 import ./survey { PlotId, Positive, Variety, VarietyId }
 
@@ -91,12 +92,12 @@ pub fn copies(edit plan: Plan, nearest: Plan, min_copy: Positive) {
 
 fn rescue_all(edit plan: Plan, edit land: Land) {
   claim terminates
-  claim land.min_copy == old land.min_copy and harms_no_variety(old plan, plan, land.min_copy)
+  claim harms_no_variety(old plan, plan, land.min_copy)
 
   // A copy that moves frees room for a variety that was stuck, so it takes several rounds.
   var is_improving = true
   while is_improving {
-    invariant land.min_copy == old land.min_copy and harms_no_variety(old plan, plan, land.min_copy)
+    invariant harms_no_variety(old plan, plan, land.min_copy)
 
     // Each rescue removes a threat and adds none, so this ends.
     decreases total_threats(plan.allotments, (old plan).survey.plots) + Int(is_improving)
@@ -112,7 +113,7 @@ fn rescue_all(edit plan: Plan, edit land: Land) {
 // Has each variety in turn make every rescue that it can. Returns whether there were any.
 fn take_turns(edit plan: Plan, edit land: Land) -> Bool {
   claim terminates
-  claim land.min_copy == old land.min_copy and harms_no_variety(old plan, plan, land.min_copy)
+  claim harms_no_variety(old plan, plan, land.min_copy)
   claim if result { saves_a_variety(old plan, plan) } else { identical(plan, old plan) }
 
   var has_rescued = false
@@ -126,19 +127,18 @@ fn take_turns(edit plan: Plan, edit land: Land) -> Bool {
 // Makes every rescue that the variety can. Returns whether there were any.
 fn make_rescues(edit plan: Plan, edit land: Land, variety: VarietyId) -> Bool {
   claim terminates
-  claim land.min_copy == old land.min_copy and harms_no_variety(old plan, plan, land.min_copy)
+  claim harms_no_variety(old plan, plan, land.min_copy)
   claim if result { saves_a_variety(old plan, plan) } else { identical(plan, old plan) }
 
   var has_rescued = false
-  while land.best_rescue(plan, variety) is some(rescue) {
-    invariant land.min_copy == old land.min_copy and harms_no_variety(old plan, plan, land.min_copy)
+  while rescue_choice.best(plan, land, variety) is some(rescue) {
+    invariant harms_no_variety(old plan, plan, land.min_copy)
     invariant if has_rescued { saves_a_variety(old plan, plan) } else { identical(plan, old plan) }
     decreases total_threats(plan.allotments, (old plan).survey.plots)
 
     spec before = plan
-    make(edit plan, land, variety, rescue)
+    carry_out(edit plan, edit land, variety, rescue)
     proof exposure.threats_fall(before, plan)
-    land.record(plan, variety, rescue)
     has_rescued = true
   }
 
@@ -146,23 +146,27 @@ fn make_rescues(edit plan: Plan, edit land: Land, variety: VarietyId) -> Bool {
 }
 
 // Cuts what's needed for room and seed, and then adds or moves the copy.
-fn make(edit plan: Plan, land: Land, variety: VarietyId, rescue: Rescue) {
+fn carry_out(edit plan: Plan, edit land: Land, variety: VarietyId, rescue: Rescue) {
   claim harms_no_variety(old plan, plan, land.min_copy) and saves_a_variety(old plan, plan)
 
   min_copy = land.min_copy
-  Planting { plot, tubers } = rescue.arrival()
-  cutting.cut(edit plan, land.residents[plot], tubers - plan.empty_places(plot), min_copy)
-  match rescue {
-    :add(_) => {
+  Planting { plot, tubers } = rescue.arrival
+  land.make_room(edit plan, rescue.arrival)
+  match rescue.source {
+    :new_copy => {
       cutting.cut(edit plan, plan.copies_of(variety), tubers - plan.spare_seed(variety), min_copy)
       proof resizing_is_harmless(old plan, plan, min_copy)
       add_safely(edit plan, variety, plot, min_copy)
+      land.record_new_copy(plan, variety)
     }
-    :move(move) => {
-      id = CopyId { variety, index: move.index }
-      cutting.cut(edit plan, [id], plan.planting(id).tubers - tubers, min_copy)
+    :moved_copy(index) => {
+      id = CopyId { variety, index }
+      leaving = plan.planting(id)
+      cutting.cut(edit plan, [id], leaving.tubers - tubers, min_copy)
       proof resizing_is_harmless(old plan, plan, min_copy)
+      move = Move { variety, index, tubers, from: leaving.plot, to: plot }
       spread.exchange_safely(edit plan, [move])
+      land.record_move(move)
     }
   }
 }
@@ -185,12 +189,12 @@ fn add_safely(edit plan: Plan, variety: VarietyId, plot: PlotId, min_copy: Posit
 // use up room, so no other variety needs another.
 fn plant_the_unplanted(edit plan: Plan, edit land: Land, nearest: Plan) {
   claim terminates
-  claim keeps_the_rules(old plan, plan, old land.min_copy)
+  claim keeps_the_rules(old plan, plan, land.min_copy)
   claim if raises_no_count(nearest, old plan) { raises_no_count(nearest, plan) }
 
   var headroom = Headroom.new(nearest, plan)
   for variety in 0..plan.allotments.size {
-    invariant land.min_copy == old land.min_copy and keeps_the_rules(old plan, plan, land.min_copy)
+    invariant keeps_the_rules(old plan, plan, land.min_copy)
     invariant if raises_no_count(nearest, old plan) { headroom.is_left(nearest, plan) }
 
     if not plan.allotments[variety].plantings.is_empty() { continue }
@@ -208,16 +212,15 @@ fn plant_first(edit plan: Plan, edit land: Land, variety: VarietyId, first: Plan
   proved require variety < plan.allotments.size, plan.allotments[variety].plantings.is_empty()
   proved require first.tubers == min(plan.spare_seed(variety), land.min_copy)
   claim terminates
-  claim land.min_copy == old land.min_copy and keeps_the_rules(old plan, plan, land.min_copy)
+  claim keeps_the_rules(old plan, plan, land.min_copy)
   claim every id, allotment in plan.allotments {
     id == variety or is_no_worse((old plan).allotments[id], allotment, plan.survey.plots)
   }
 
-  Planting { plot, tubers } = first
-  cutting.cut(edit plan, land.residents[plot], tubers - plan.empty_places(plot), land.min_copy)
+  land.make_room(edit plan, first)
   proof resizing_is_harmless(old plan, plan, land.min_copy)
   plan.add_copy(variety, first)
-  land.record(plan, variety, :add(first))
+  land.record_new_copy(plan, variety)
   _ = make_rescues(edit plan, edit land, variety)
 }
 

@@ -4,7 +4,7 @@ import ./survey { Plot }
 // The variety may have two copies, of 3 tubers each, and its first is in the first plot.
 fn forecast_in(plots: [Plot], seed: Size) -> List<ZoneId> {
   plan = plan_of(plots, [allotment_of([], seed)])
-  Land.new(plan, 3).forecast(plan, 0, Planting { plot: 0, tubers: 3 })
+  forecast(plan, Land.new(plan, 3), 0, Planting { plot: 0, tubers: 3 })
 }
 
 test "a forecast adds a second copy only if there's seed and room for it" {
