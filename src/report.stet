@@ -4,7 +4,7 @@ import ./exposure
 import ./obstacles { Obstacle }
 import ./plan { Plan, Planting }
 import ./land { Land }
-import ./resize
+import ./resize_rules
 import ./spelling
 import ./spread
 import ./survey { Plot, Positive }
@@ -15,7 +15,7 @@ type Row = List<Text>
 pub fn render(nearest: Plan, plan: Plan, min_copy: Positive? = none) -> Text {
   // The plan whose lists are printed is never the worse of the two.
   proved require if min_copy is some(tubers) {
-    resize.keeps_the_rules(nearest, plan, tubers) and exposure.raises_no_count(nearest, plan)
+    resize_rules.keeps_the_rules(nearest, plan, tubers) and exposure.raises_no_count(nearest, plan)
   } else {
     spread.harms_no_variety(nearest, plan)
   }

@@ -8,62 +8,9 @@ import ./leveling { Column }
 import ./plan { CopyId, Move, Plan, Planting }
 import ./land { Land }
 import ./rescue_choice { Rescue }
+import ./resize_rules { keeps_the_rules, only_adjusts, resizing_is_harmless }
 import ./spread
-import ./survey { PlotId, Positive, Variety, VarietyId }
-
-// The variety loses no copy, and gains none beyond those asked for. No copy is cut below
-// `min_copy`, and no new one is smaller.
-spec fn keeps_its_copies(
-  before: [Planting],
-  after: [Planting],
-  asked: Int,
-  min_copy: Positive,
-) -> Bool {
-  before.size <= after.size <= max(before.size, asked) and every index, planting in after {
-    planting.tubers
-      >= if index < before.size { min(before[index].tubers, min_copy) } else { min_copy }
-  }
-}
-
-spec fn harms_no_variety(before: Plan, after: Plan, min_copy: Positive) -> Bool {
-  identical(after.survey, before.survey)
-    and identical(after.suitable, before.suitable)
-    and (every id, allotment in after.allotments {
-      keeps_its_copies(
-        before.allotments[id].plantings,
-        allotment.plantings,
-        before.survey.varieties[id].copies,
-        min_copy,
-      )
-    })
-    and every id, allotment in after.allotments {
-      is_no_worse(before.allotments[id], allotment, before.survey.plots)
-    }
-}
-
-// The variety has no more copies than were asked for. None is smaller than `min_copy`, except a
-// first that has all of its seed.
-spec fn is_well_started(plantings: [Planting], variety: Variety, min_copy: Positive) -> Bool {
-  plantings.size <= variety.copies and every index, planting in plantings {
-    planting.tubers >= min_copy
-      or (index == 0 and planting.tubers >= variety.stock - variety.reserve)
-  }
-}
-
-// No planted variety is harmed. An unplanted one would survive nothing, so it may end up exposed.
-pub spec fn keeps_the_rules(before: Plan, after: Plan, min_copy: Positive) -> Bool {
-  identical(after.survey, before.survey)
-    and identical(after.suitable, before.suitable)
-    and every id, allotment in after.allotments {
-      (had, variety) = (before.allotments[id], before.survey.varieties[id])
-      if had.plantings.is_empty() {
-        is_well_started(allotment.plantings, variety, min_copy)
-      } else {
-        keeps_its_copies(had.plantings, allotment.plantings, variety.copies, min_copy)
-          and is_no_worse(had, allotment, before.survey.plots)
-      }
-    }
-}
+import ./survey { PlotId, Positive, VarietyId }
 
 // `nearest` is the old plan, and `plan` is what the exchanges made of it.
 pub fn copies(edit plan: Plan, nearest: Plan, min_copy: Positive) {
@@ -80,7 +27,7 @@ pub fn copies(edit plan: Plan, nearest: Plan, min_copy: Positive) {
 
   spec planted = plan
   for variety in by_tubers_planted(plan) {
-    invariant harms_no_variety(planted, plan, min_copy)
+    invariant only_adjusts(planted, plan, min_copy)
 
     spec before = plan
     top_up(edit plan, variety, min_copy)
@@ -92,12 +39,12 @@ pub fn copies(edit plan: Plan, nearest: Plan, min_copy: Positive) {
 
 fn rescue_all(edit plan: Plan, edit land: Land) {
   claim terminates
-  claim harms_no_variety(old plan, plan, land.min_copy)
+  claim only_adjusts(old plan, plan, land.min_copy)
 
   // A copy that moves frees room for a variety that was stuck, so it takes several rounds.
   var is_improving = true
   while is_improving {
-    invariant harms_no_variety(old plan, plan, land.min_copy)
+    invariant only_adjusts(old plan, plan, land.min_copy)
 
     // Each rescue removes a threat and adds none, so this ends.
     decreases total_threats(plan.allotments, (old plan).survey.plots) + Int(is_improving)
@@ -113,7 +60,7 @@ fn rescue_all(edit plan: Plan, edit land: Land) {
 // Has each variety in turn make every rescue that it can. Returns whether there were any.
 fn take_turns(edit plan: Plan, edit land: Land) -> Bool {
   claim terminates
-  claim harms_no_variety(old plan, plan, land.min_copy)
+  claim only_adjusts(old plan, plan, land.min_copy)
   claim if result { saves_a_variety(old plan, plan) } else { identical(plan, old plan) }
 
   var has_rescued = false
@@ -127,12 +74,12 @@ fn take_turns(edit plan: Plan, edit land: Land) -> Bool {
 // Makes every rescue that the variety can. Returns whether there were any.
 fn make_rescues(edit plan: Plan, edit land: Land, variety: VarietyId) -> Bool {
   claim terminates
-  claim harms_no_variety(old plan, plan, land.min_copy)
+  claim only_adjusts(old plan, plan, land.min_copy)
   claim if result { saves_a_variety(old plan, plan) } else { identical(plan, old plan) }
 
   var has_rescued = false
   while rescue_choice.best(plan, land, variety) is some(rescue) {
-    invariant harms_no_variety(old plan, plan, land.min_copy)
+    invariant only_adjusts(old plan, plan, land.min_copy)
     invariant if has_rescued { saves_a_variety(old plan, plan) } else { identical(plan, old plan) }
     decreases total_threats(plan.allotments, (old plan).survey.plots)
 
@@ -147,7 +94,7 @@ fn make_rescues(edit plan: Plan, edit land: Land, variety: VarietyId) -> Bool {
 
 // Cuts what's needed for room and seed, and then adds or moves the copy.
 fn carry_out(edit plan: Plan, edit land: Land, variety: VarietyId, rescue: Rescue) {
-  claim harms_no_variety(old plan, plan, land.min_copy) and saves_a_variety(old plan, plan)
+  claim only_adjusts(old plan, plan, land.min_copy) and saves_a_variety(old plan, plan)
 
   min_copy = land.min_copy
   Planting { plot, tubers } = rescue.arrival
@@ -174,7 +121,7 @@ fn carry_out(edit plan: Plan, edit land: Land, variety: VarietyId, rescue: Rescu
 // The choice of a rescue isn't proved, so it's checked, here and in `add_copy`.
 fn add_safely(edit plan: Plan, variety: VarietyId, plot: PlotId, min_copy: Positive) {
   require plan.allotments[variety].plantings.size < plan.survey.varieties[variety].copies
-  claim harms_no_variety(old plan, plan, min_copy) and saves_a_variety(old plan, plan)
+  claim only_adjusts(old plan, plan, min_copy) and saves_a_variety(old plan, plan)
 
   threats = exposure.threats(plan.allotments[variety].plantings, plan.survey.plots)
   if threats.all(zone => plan.survey.plots[plot].zones.has(zone)) {
@@ -243,10 +190,4 @@ fn top_up(edit plan: Plan, variety: VarietyId, min_copy: Positive) {
   for at, extra in leveling.shares(columns, plan.spare_seed(variety)) {
     cutting.resize_safely(edit plan, own[at], extra, min_copy)
   }
-}
-
-// A copy's size doesn't bear on which zones its variety survives.
-proof fn resizing_is_harmless(before: Plan, after: Plan, min_copy: Positive) {
-  require only_resizes(before, after, min_copy)
-  claim harms_no_variety(before, after, min_copy)
 }
