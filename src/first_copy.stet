@@ -1,11 +1,54 @@
-// Chooses where a variety that the old plan left out plants its first copy.
+// The second stage of resizing. Each variety that the old plan left out may plant a first copy.
 import ./cutting
-import ./exposure
+import ./exposure { is_no_worse, raises_no_count }
 import ./headroom { Headroom }
-import ./plan { Plan, Planting }
 import ./land { Land }
+import ./plan { Plan, Planting }
+import ./rescue
 import ./rescue_choice
+import ./resize_rules { keeps_the_rules, resizing_is_harmless }
 import ./survey { PlotId, Positive, VarietyId }
+
+// Gives each unplanted variety a turn, to plant a first copy and make its rescues. These turns only
+// use up room, so no other variety needs another.
+pub fn plant_the_unplanted(edit plan: Plan, edit land: Land, nearest: Plan) {
+  claim terminates
+  claim keeps_the_rules(old plan, plan, land.min_copy)
+  claim if raises_no_count(nearest, old plan) { raises_no_count(nearest, plan) }
+
+  var headroom = Headroom.new(nearest, plan)
+  for variety in 0..plan.allotments.size {
+    invariant keeps_the_rules(old plan, plan, land.min_copy)
+    invariant if raises_no_count(nearest, old plan) { headroom.is_left(nearest, plan) }
+
+    if not plan.allotments[variety].plantings.is_empty() { continue }
+    first = best(plan, land, headroom, variety) else continue
+    spec before = plan
+    plant_first(edit plan, edit land, variety, first)
+    proof exposure.counts_with_newcomer(before, plan, variety)
+
+    // The forecast isn't proved, so `spend` checks where the variety really ended up.
+    headroom.spend(exposure.threats(plan.allotments[variety].plantings, plan.survey.plots))
+  }
+}
+
+fn plant_first(edit plan: Plan, edit land: Land, variety: VarietyId, first: Planting) {
+  proved require variety < plan.allotments.size, plan.allotments[variety].plantings.is_empty()
+  proved require first.tubers == min(plan.spare_seed(variety), land.min_copy)
+  claim terminates
+  claim keeps_the_rules(old plan, plan, land.min_copy)
+  claim every id, allotment in plan.allotments {
+    id == variety or is_no_worse((old plan).allotments[id], allotment, plan.survey.plots)
+  }
+
+  land.make_room(edit plan, first)
+  proof resizing_is_harmless(old plan, plan, land.min_copy)
+
+  // allow(slow-guard): this checks the choice, and the variety has no copies to go through.
+  plan.add_copy(variety, first)
+  land.record_new_copy(plan, variety)
+  _ = rescue.make_rescues(edit plan, edit land, variety)
+}
 
 // The plot is permitted and suitable, and could make room for the unplanted variety's first copy.
 pub spec fn has_room(plan: Plan, id: VarietyId, plot: PlotId, min_copy: Positive) -> Bool {
@@ -42,7 +85,7 @@ pub fn choices(plan: Plan, land: Land, variety: VarietyId) -> List<Planting> {
 
 // Returns the most preferred choice that leaves the counts within the old plan's, once the variety
 // has made its rescues.
-pub fn best(plan: Plan, land: Land, headroom: Headroom, variety: VarietyId) -> Planting? {
+fn best(plan: Plan, land: Land, headroom: Headroom, variety: VarietyId) -> Planting? {
   claim if result is some(first) { first.tubers == min(plan.spare_seed(variety), land.min_copy) }
 
   plots = plan.survey.plots

@@ -63,7 +63,7 @@ fn main() -> u8 {
 
   min_copy = options.resize?.tubers
   var plan = spread.across_zones(nearest)
-  if min_copy is some(tubers) { resize.copies(edit plan, nearest, tubers) }
+  if min_copy is some(tubers) { resize.rescue_plant_and_top_up(edit plan, nearest, tubers) }
   io.write_stdout(report.render(nearest, plan, min_copy)) catch e {
     return complain(lost_output, "the output is incomplete: {e}")
   }

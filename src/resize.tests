@@ -3,11 +3,12 @@ import ./fixtures { allotment_of, blight, frost, hail, plan_of, plot_of }
 import ./one_by_one
 import ./plan { Allotment }
 import ./survey { Plot }
+import ./spread
 
 fn resized(plots: [Plot], allotments: [Allotment], min_copy: Positive = 3) -> List<Allotment> {
   nearest = plan_of(plots, allotments)
   var plan = copy nearest
-  copies(edit plan, nearest, min_copy)
+  rescue_plant_and_top_up(edit plan, nearest, min_copy)
   plan.allotments
 }
 
@@ -69,13 +70,13 @@ type MinCopy = Int where 1 <= it <= 4
 test "resizing gives the plan that the slow model does" (season: ShortSeason, min_copy: MinCopy) {
   nearest = season.plan()
   var plan = copy nearest
-  copies(edit plan, nearest, min_copy)
+  rescue_plant_and_top_up(edit plan, nearest, min_copy)
   expect plan.allotments == one_by_one.resized(nearest, min_copy, limit: nearest)
 }
 
 test "what's kept between rescues is never stale" (season: ShortSeason, min_copy: MinCopy) {
   var plan = season.plan(), land = Land.new(plan, min_copy)
-  _ = take_turns(edit plan, edit land)
+  _ = rescue.take_turns(edit plan, edit land)
   expect land == Land.new(plan, min_copy)
 }
 
@@ -83,7 +84,7 @@ test "first copies go where the slow model puts them" (season: CrowdedSeason, mi
   nearest = season.plan()
   exchanged = spread.across_zones(nearest)
   var plan = copy exchanged
-  copies(edit plan, nearest, min_copy)
+  rescue_plant_and_top_up(edit plan, nearest, min_copy)
   expect plan.allotments == one_by_one.resized(exchanged, min_copy, limit: nearest)
 
   // The rule on the counts is kept, and changes only the plans that would have broken it.
@@ -99,7 +100,7 @@ test "many overlapping zones give the slow model's plan too" (
 ) {
   nearest = tangle.added_to(season.plan())
   var plan = copy nearest
-  copies(edit plan, nearest, min_copy)
+  rescue_plant_and_top_up(edit plan, nearest, min_copy)
   expect plan.allotments == one_by_one.resized(nearest, min_copy, limit: nearest)
 }
 
@@ -109,8 +110,8 @@ test "first copies leave nothing stale, and no rescue to make" (
 ) {
   nearest = season.plan()
   var plan = copy nearest, land = Land.new(plan, min_copy)
-  rescue_all(edit plan, edit land)
-  plant_the_unplanted(edit plan, edit land, nearest)
+  rescue.rescue_all(edit plan, edit land)
+  first_copy.plant_the_unplanted(edit plan, edit land, nearest)
   expect land == Land.new(plan, min_copy)
-  expect not take_turns(edit plan, edit land)
+  expect not rescue.take_turns(edit plan, edit land)
 }
