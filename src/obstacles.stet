@@ -1,8 +1,11 @@
-// Says why a variety is still exposed, so that the growers know what to change.
+// Says why a variety is still exposed, so that the growers know what to change. It's given the
+// first reason that applies, in the order in which `why_unplanted` or `why_confined` tries them.
+part obstacle_meanings
+
 import ./cutting
 import ./first_copy
-import ./plan { Plan }
 import ./land { Land }
+import ./plan { Plan }
 import ./survey { PlotId, Positive, VarietyId, ZoneId }
 
 pub type Obstacle =
@@ -10,217 +13,167 @@ pub type Obstacle =
   | one_tuber
   | one_copy_asked
   | too_little_seed
-  | no_suitable_plot
-  | needs_permission(communities: List<Text>)
-  | no_room
-  | other_zone(plot: Text)  // A copy would fit, but the search never trades one threat for another.
-  | spare_seed(plot: Text)  // The old plan had no room for it, but the exchanges have left some.
   | raises_count(plot: Text)  // A first copy would fit, but the old plan's counts are a limit.
+  | spare_seed(plot: Text)  // The old plan had no room for it, but the exchanges have left some.
+  | other_zone(plot: Text)  // A copy would fit, but the search never trades one threat for another.
+  | no_room
+  | needs_permission(communities: List<Text>)
+  | no_suitable_plot
 
-// What each obstacle tells the growers, about a copy outside the zone, or anywhere if there's none.
-// `min_copy` is given in a resized plan, for a planted variety and for `raises_count`.
-spec fn is_so(
-  obstacle: Obstacle,
-  plan: Plan,
-  id: VarietyId,
-  zone: ZoneId?,
-  min_copy: Positive?,
-) -> Bool {
-  variety = plan.survey.varieties[id]
-  plots = plan.survey.plots
-  match obstacle {
-    :no_seed => variety.stock == variety.reserve
-    :one_tuber => variety.stock == variety.reserve + 1
-    :one_copy_asked => variety.copies == 1
-    :too_little_seed => min_copy is some(tubers)
-      and plan.allotments[id].plantings.size == 1
-      and cutting.seed_for_rescue(plan, id, tubers) < tubers
-    :no_suitable_plot => every at in 0..plots.size { not would_help(plan, id, at, zone) }
+// How the plan was made.
+pub type Sizing = whole_copies | resized(Land)
 
-    // None of these communities is permitted yet, each has a plot that would help, and no other
-    // has.
-    :needs_permission(communities) => communities.size > 0
-      and (every community in communities {
-        not variety.permitted.has(community) and any at, plot in plots {
-          plot.community == community and would_help(plan, id, at, zone)
-        }
-      })
-      and every at, plot in plots {
-        if would_help(plan, id, at, zone) { communities.has(plot.community) }
-      }
+// Where the variety needs a copy.
+type Goal = anywhere | outside(ZoneId)
 
-    :no_room => (any at in 0..plots.size { is_open(plan, id, at, zone) })
-      and every at in 0..plots.size {
-        if is_open(plan, id, at, zone) {
-          not fits_a_copy(plan, id, at, min_copy) and not fits_spare_seed(plan, id, at, min_copy)
-        }
-      }
-
-    // That the move would add a threat isn't proved. It's so if the search left no helpful move.
-    :other_zone(name) => any at, plot in plots {
-      plot.name == name and is_first_with_room(plan, id, at, zone, min_copy)
-    }
-
-    :spare_seed(name) => any at, plot in plots {
-      plot.name == name and is_open(plan, id, at, zone) and fits_spare_seed(plan, id, at, min_copy)
-    }
-
-    // That a copy there would raise a count isn't proved. It's so if the variety had its turn.
-    :raises_count(name) => min_copy is some(tubers) and any at, plot in plots {
-      plot.name == name
-        and first_copy.has_room(plan, id, at, tubers)
-        and every earlier in 0..at { not first_copy.has_room(plan, id, earlier, tubers) }
-    }
-  }
-}
-
-spec fn would_help(plan: Plan, id: VarietyId, at: PlotId, zone: ZoneId?) -> Bool {
-  plan.suitable[id].has(at)
-    and plan.survey.plots[at].capacity > 0
-    and if zone is some(lost) { not plan.survey.plots[at].zones.has(lost) } else { true }
-}
-
-spec fn is_open(plan: Plan, id: VarietyId, at: PlotId, zone: ZoneId?) -> Bool {
-  would_help(plan, id, at, zone)
-    and plan.survey.varieties[id].permitted.has(plan.survey.plots[at].community)
-}
-
-spec fn is_first_with_room(
-  plan: Plan,
-  id: VarietyId,
-  at: PlotId,
-  zone: ZoneId?,
-  min_copy: Positive?,
-) -> Bool {
-  is_open(plan, id, at, zone) and fits_a_copy(plan, id, at, min_copy) and every earlier in 0..at {
-    not (is_open(plan, id, earlier, zone) and fits_a_copy(plan, id, earlier, min_copy))
-  }
-}
-
-spec fn fits_a_copy(plan: Plan, id: VarietyId, at: PlotId, min_copy: Positive?) -> Bool {
-  plantings = plan.allotments[id].plantings
-  if min_copy is some(tubers) {
-    room = cutting.room_for_rescue(plan, at, tubers)
-    tubers <= room
-      or (plantings.size >= 2 and any planting in plantings { planting.tubers <= room })
-  } else {
-    any planting in plantings {
-      plan.loads[at] + planting.tubers <= plan.survey.plots[at].capacity
-    }
-  }
-}
-
-spec fn fits_spare_seed(plan: Plan, id: VarietyId, at: PlotId, min_copy: Positive?) -> Bool {
-  min_copy is none
-    and plan.allotments[id].reserved > plan.survey.varieties[id].reserve
-    and plan.loads[at] < plan.survey.plots[at].capacity
-}
-
-spec fn is_current(land: Land?, plan: Plan) -> Bool {
-  if land is some(resized) { resized.has_rooms_of(plan) } else { true }
-}
-
-// If the plan was resized, pass its Land.
-pub fn why_unplanted(plan: Plan, id: VarietyId, land: Land? = none) -> Obstacle {
-  proved require is_current(land, plan)
-  spec min_copy = land?.min_copy
-  claim is_so(result, plan, id, none, if result is :raises_count(_) { min_copy } else { none })
+pub fn why_unplanted(plan: Plan, id: VarietyId, sizing: Sizing) -> Obstacle {
+  proved require is_current(sizing, plan)
+  proved require id < plan.allotments.size, plan.allotments[id].plantings.is_empty()
+  claim is_so_of_unplanted(result, plan, id, sizing)
 
   // Land isn't blamed if cutting could make room for a first copy.
-  claim if min_copy is some(tubers) and result is not :raises_count(_) {
-    every at in 0..plan.survey.plots.size { not first_copy.has_room(plan, id, at, tubers) }
+  claim if sizing is :resized(land) and result is not :raises_count(_) {
+    every at in 0..plan.survey.plots.size { not first_copy.has_room(plan, id, at, land.min_copy) }
   }
 
   // Nobody is sent to look for land when there's no seed to plant in it.
-  claim (result is :no_seed) == is_so(:no_seed, plan, id, none, none)
+  claim (result is :no_seed) == is_so_of_unplanted(:no_seed, plan, id, sizing)
 
   variety = plan.survey.varieties[id]
+  plots = plan.survey.plots
   if variety.stock == variety.reserve { return :no_seed }
-  if land is some(resized) and first_copy.choices(plan, resized, id).first() is some(first) {
-    return :raises_count(plan.survey.plots[first.plot].name)
+  if sizing is :resized(land) and first_copy.choices(plan, land, id).first() is some(first) {
+    return :raises_count(plots[first.plot].name)
   }
 
-  why_not_in(plan, id, none, none)
+  // A resized plan gets this reason too, for empty places that are too few for a first copy.
+  if plot_for_spare_seed(plan, id, :anywhere) is some(at) { return :spare_seed(plots[at].name) }
+  lack_of_land(plan, id, :anywhere)
 }
 
-// Says why the variety has no copy outside this zone. If the plan was resized, pass its Land.
-pub fn why_confined(plan: Plan, id: VarietyId, zone: ZoneId, land: Land? = none) -> Obstacle {
-  proved require is_current(land, plan)
-  spec min_copy = land?.min_copy
-  claim is_so(result, plan, id, zone, min_copy)
+// Says why the variety has no copy outside this zone.
+pub fn why_confined(plan: Plan, id: VarietyId, zone: ZoneId, sizing: Sizing) -> Obstacle {
+  proved require is_current(sizing, plan)
+  claim is_so_of_confined(result, plan, id, zone, sizing)
 
-  // Nor when the variety would have only one copy, whatever land there was.
+  // Nobody is sent to look for land when the variety would have one copy, whatever land there was.
   claim (result is :one_tuber | :one_copy_asked)
-    == (is_so(:one_tuber, plan, id, zone, min_copy)
-      or is_so(:one_copy_asked, plan, id, zone, min_copy))
+    == (is_so_of_confined(:one_tuber, plan, id, zone, sizing)
+      or is_so_of_confined(:one_copy_asked, plan, id, zone, sizing))
   claim if result is not :one_tuber | :one_copy_asked {
-    (result is :too_little_seed) == is_so(:too_little_seed, plan, id, zone, min_copy)
+    (result is :too_little_seed) == is_so_of_confined(:too_little_seed, plan, id, zone, sizing)
   }
 
   variety = plan.survey.varieties[id]
+  plots = plan.survey.plots
+  goal: Goal = :outside(zone)
   if variety.stock - variety.reserve == 1 { return :one_tuber }
   if variety.copies == 1 { return :one_copy_asked }
-  if land is some(resized) and plan.allotments[id].plantings.size == 1 {
-    if not cutting.can_raise_a_copy(plan, id, resized.min_copy) { return :too_little_seed }
-  }
-
-  why_not_in(plan, id, zone, land)
-}
-
-fn why_not_in(plan: Plan, id: VarietyId, zone: ZoneId?, land: Land?) -> Obstacle {
-  proved require id < plan.allotments.size, is_current(land, plan)
-  spec min_copy = land?.min_copy
-  claim is_so(result, plan, id, zone, min_copy)
-  claim result is not :no_seed | :one_tuber | :one_copy_asked | :too_little_seed | :raises_count(_)
-
-  offers_spare_seed = land is none and plan.spare_seed(id) > 0
-  var to_ask = Set<Text>(), is_any_permitted = false, roomy: PlotId? = none
-  for plot_id, plot in plan.survey.plots {
-    invariant is_any_permitted == any at in 0..plot_id { is_open(plan, id, at, zone) }
-    invariant every at in 0..plot_id {
-      if is_open(plan, id, at, zone) {
-        not fits_spare_seed(plan, id, at, min_copy)
-          and (roomy is not none or not fits_a_copy(plan, id, at, min_copy))
-      } else {
-        not would_help(plan, id, at, zone) or to_ask.has(plan.survey.plots[at].community)
+  match sizing {
+    :resized(land) => {
+      is_lone = plan.allotments[id].plantings.size == 1
+      if is_lone and not cutting.can_raise_a_copy(plan, id, land.min_copy) {
+        return :too_little_seed
       }
     }
+    :whole_copies => {
+      if plot_for_spare_seed(plan, id, goal) is some(at) { return :spare_seed(plots[at].name) }
+    }
+  }
 
-    invariant if roomy is some(at) {
-      at < plot_id and is_first_with_room(plan, id, at, zone, min_copy)
+  if plot_for_a_copy(plan, id, goal, sizing) is some(at) { return :other_zone(plots[at].name) }
+  lack_of_land(plan, id, goal)
+}
+
+// Returns the first usable plot with an empty place, if the variety has spare seed to put there.
+fn plot_for_spare_seed(plan: Plan, id: VarietyId, goal: Goal) -> PlotId? {
+  claim if result is some(at) {
+    at < plan.survey.plots.size and is_open(plan, id, at, goal) and fits_spare_seed(plan, id, at)
+  } else {
+    has_no_room_for_spare_seed(plan, id, goal)
+  }
+
+  if plan.spare_seed(id) == 0 { return none }
+  for at in 0..plan.survey.plots.size {
+    if plan.empty_places(at) > 0 and is_usable(plan, id, at, goal) { return at }
+  }
+
+  none
+}
+
+// Returns the first usable plot with room for one of the variety's copies.
+fn plot_for_a_copy(plan: Plan, id: VarietyId, goal: Goal, sizing: Sizing) -> PlotId? {
+  proved require is_current(sizing, plan)
+  claim if result is some(at) {
+    at < plan.survey.plots.size and is_first_with_room(plan, id, at, goal, sizing)
+  } else {
+    has_no_room_for_a_copy(plan, id, goal, sizing, plan.survey.plots.size)
+  }
+
+  needed = room_needed(plan, id, sizing) else return none
+  for at in 0..plan.survey.plots.size {
+    invariant has_no_room_for_a_copy(plan, id, goal, sizing, at)
+
+    room = match sizing {
+      :whole_copies => Int(plan.empty_places(at))
+      :resized(land) => land.rooms[at]
+    }
+
+    if needed <= room and is_usable(plan, id, at, goal) { return at }
+  }
+
+  none
+}
+
+// Returns the fewest tubers that a copy could arrive with, or none if there's no copy to send.
+fn room_needed(plan: Plan, id: VarietyId, sizing: Sizing) -> Positive? {
+  plantings = plan.allotments[id].plantings
+  match sizing {
+    :whole_copies => plantings.map(planting => planting.tubers).min()
+
+    // A rescue never moves a lone copy, so however small that is, the room is for a new one.
+    :resized(land) if plantings.size < 2 => land.min_copy
+    :resized(land) => plantings.map(planting => cutting.kept(planting, land.min_copy)).min()
+  }
+}
+
+// Gives one of the last three reasons, once no usable plot has been found to have room.
+fn lack_of_land(plan: Plan, id: VarietyId, goal: Goal) -> Obstacle {
+  proved require id < plan.allotments.size
+  claim match result {
+    :no_room => has_open_plot(plan, id, goal)
+    :needs_permission(communities) => are_those_to_ask(communities, plan, id, goal)
+    :no_suitable_plot => has_no_suitable_plot(plan, id, goal)
+    else => false
+  }
+
+  var to_ask = Set<Text>()
+  for plot_id, plot in plan.survey.plots {
+    invariant every at in 0..plot_id {
+      not would_help(plan, id, at, goal) or to_ask.has(plan.survey.plots[at].community)
     }
 
     invariant every community in to_ask {
       not plan.survey.varieties[id].permitted.has(community) and any at in 0..plot_id {
-        plan.survey.plots[at].community == community and would_help(plan, id, at, zone)
+        plan.survey.plots[at].community == community and would_help(plan, id, at, goal)
       }
     }
 
-    is_lost = zone is some(lost) and plot.zones.has(lost)
-    if plot.capacity == 0 or not plan.suitable[id].has(plot_id) or is_lost { continue }
-    if not plan.may_grow(id, plot_id) {
-      to_ask.add(plot.community)
-      continue
-    }
-
-    if offers_spare_seed and plan.empty_places(plot_id) > 0 { return :spare_seed(plot.name) }
-    if roomy is none and has_room_for_a_copy(plan, id, plot_id, land) { roomy = plot_id }
-    is_any_permitted = true
+    if not is_helpful(plan, id, plot_id, goal) { continue }
+    if plan.may_grow(id, plot_id) { return :no_room }
+    to_ask.add(plot.community)
   }
 
-  if roomy is some(plot_id) { return :other_zone(plan.survey.plots[plot_id].name) }
-  if is_any_permitted { return :no_room }
   if to_ask.is_empty() { :no_suitable_plot } else { :needs_permission(to_ask.keys()) }
 }
 
-fn has_room_for_a_copy(plan: Plan, id: VarietyId, at: PlotId, land: Land?) -> Bool {
-  proved require is_current(land, plan)
-  claim result == fits_a_copy(plan, id, at, land?.min_copy)
+// A copy there would meet the goal, given permission and room. A plot of capacity 0 is no plot.
+fn is_helpful(plan: Plan, id: VarietyId, at: PlotId, goal: Goal) -> Bool {
+  plot = plan.survey.plots[at]
+  is_lost = goal is :outside(zone) and plot.zones.has(zone)
+  plot.capacity > 0 and not is_lost and plan.suitable[id].has(at)
+}
 
-  plantings = plan.allotments[id].plantings
-  resized = land else return plantings.any(planting => planting.tubers <= plan.empty_places(at))
-
-  // A rescue never moves a lone copy, so however small that is, the room is for a new one.
-  if plantings.size < 2 { return resized.min_copy <= resized.rooms[at] }
-  plantings.any(planting => cutting.kept(planting, resized.min_copy) <= resized.rooms[at])
+fn is_usable(plan: Plan, id: VarietyId, at: PlotId, goal: Goal) -> Bool {
+  is_helpful(plan, id, at, goal) and plan.may_grow(id, at)
 }

@@ -3,7 +3,12 @@ import ./plan { Allotment }
 import ./survey { Plot }
 
 fn obstacle_with(other: Plot, tubers: Size = 8) -> Obstacle {
-  why_confined(plan_of([plot_of(8, [frost]), other], [allotment_of([(0, tubers)])]), 0, frost)
+  why_confined(
+    plan_of([plot_of(8, [frost]), other], [allotment_of([(0, tubers)])]),
+    0,
+    frost,
+    :whole_copies,
+  )
 }
 
 test "why a variety has no copy outside a zone" {
@@ -17,18 +22,18 @@ test "why a variety has no copy outside a zone" {
 
 test "why a variety isn't planted" {
   plan = plan_of([plot_of(8)], [allotment_of([(0, 8)]), allotment_of([]), allotment_of([], 5)])
-  expect why_unplanted(plan, 1) == :no_seed
-  expect why_unplanted(plan, 2) == :no_room
+  expect why_unplanted(plan, 1, :whole_copies) == :no_seed
+  expect why_unplanted(plan, 2, :whole_copies) == :no_room
 }
 
 test "room that has come free is pointed out" {
   plan = plan_of([plot_of(8)], [allotment_of([(0, 7)]), allotment_of([], 5)])
-  expect why_unplanted(plan, 1) == :spare_seed("Pampa")
+  expect why_unplanted(plan, 1, :whole_copies) == :spare_seed("Pampa")
 }
 
 test "room isn't blamed when a move would only trade one zone for another" {
   plots = [plot_of(4, [frost, hail]), plot_of(4, [frost, blight]), plot_of(4, [hail, blight])]
-  expect why_confined(plan_of(plots, [allotment_of([(0, 4), (1, 4)])]), 0, frost)
+  expect why_confined(plan_of(plots, [allotment_of([(0, 4), (1, 4)])]), 0, frost, :whole_copies)
     == :other_zone("Pampa")
   expect obstacle_with(plot_of(8, [blight])) == :other_zone("Pampa")
   expect obstacle_with(plot_of(7, [blight])) == :no_room
@@ -37,7 +42,7 @@ test "room isn't blamed when a move would only trade one zone for another" {
 // The first variety is the one that frost threatens, and a copy needs 4 tubers.
 fn obstacle_when_resized(plots: [Plot], allotments: [Allotment]) -> Obstacle {
   plan = plan_of(plots, allotments)
-  why_confined(plan, 0, frost, Land.new(plan, 4))
+  why_confined(plan, 0, frost, :resized(Land.new(plan, 4)))
 }
 
 test "a lone copy that can't raise a second has too little seed, whatever land there is" {
@@ -65,7 +70,7 @@ test "room for a rescue counts what cutting could free, and the first such plot 
 // The second variety is unplanted, and a copy needs 4 tubers.
 fn obstacle_to_first_copy(planted: Positive, seed: Size) -> Obstacle {
   plan = plan_of([plot_of(7, [frost])], [allotment_of([(0, planted)]), allotment_of([], seed)])
-  why_unplanted(plan, 1, Land.new(plan, 4))
+  why_unplanted(plan, 1, :resized(Land.new(plan, 4)))
 }
 
 test "room isn't blamed when cutting could make enough for a first copy" {

@@ -1,7 +1,7 @@
 // Lays out what the command prints.
 import unicode { Align }
 import ./exposure
-import ./obstacles { Obstacle }
+import ./obstacles { Obstacle, Sizing }
 import ./plan { Plan, Planting }
 import ./land { Land }
 import ./resize_rules
@@ -62,7 +62,12 @@ fn look_alike_warnings(zones: [Text]) -> Text {
 }
 
 fn still_exposed(plan: Plan, min_copy: Positive?) -> Text {
-  land = min_copy.map(tubers => Land.new(plan, tubers))
+  sizing: Sizing = if min_copy is some(tubers) {
+    :resized(Land.new(plan, tubers))
+  } else {
+    :whole_copies
+  }
+
   var rows = List<Row>()
   for id, variety in plan.survey.varieties {
     plantings = plan.allotments[id].plantings
@@ -70,12 +75,12 @@ fn still_exposed(plan: Plan, min_copy: Positive?) -> Text {
       rows.push([
         variety.name,
         "(not planted)",
-        explain(obstacles.why_unplanted(plan, id, land), "for it"),
+        explain(obstacles.why_unplanted(plan, id, sizing), "for it"),
       ])
     }
 
     for zone in exposure.threats(plantings, plan.survey.plots) {
-      why = explain(obstacles.why_confined(plan, id, zone, land), "for a safe copy")
+      why = explain(obstacles.why_confined(plan, id, zone, sizing), "for a safe copy")
       rows.push([variety.name, plan.survey.zones[zone], why])
     }
   }
