@@ -5,60 +5,41 @@
 // is breadth first, so that few plantings are disturbed.
 import bitset { BitSet }
 import ./exposure { is_exposed }
-import ./plan { Move, Plan, Planting }
+import ./plan { CopyId, Move, Plan, Planting, Residents }
 import ./single_move
 import ./survey { PlotId, Positive, VarietyId }
 import ./terrain { Terrain }
 import ./vacancies { Vacancies }
 
-// The planting at `index` in a variety's allotment, and where it could safely go if there were
-// room.
-data Resident {
-  variety: VarietyId,
-  index: Size,
-  tubers: Positive,
-  plot: PlotId,
-  destinations: BitSet,
+// What's kept between searches. Pass each exchange to `record` once it's made.
+pub type Search {
+  terrain: Terrain,
+  residents: Residents,              // in the order in which they're asked to make room
+  destinations: List<List<BitSet>>,  // where each copy could safely go, by variety and index
 }
-
-fn Resident.move_to(self, to: PlotId) -> Move {
-  Move { variety: @variety, index: @index, tubers: @tubers, from: @plot, to }
-}
-
-fn Resident.has_variety_in(self, moves: [Move]) -> Bool {
-  moves.any(move => move.variety == @variety)
-}
-
-// A plan's plantings, by plot. Pass each exchange to `record` once it's made.
-pub type Search { terrain: Terrain, residents: List<List<Resident>> }
 
 pub fn Search.new(plan: Plan) -> Search {
-  var search = Search {
-    terrain: Terrain.new(plan),
-    residents: List.filled(plan.survey.plots.size, List<Resident>()),
-  }
-
-  for variety in 0..plan.allotments.size { search.add_residents(plan, variety) }
-  search
+  terrain = Terrain.new(plan)
+  destinations = List.filled_by(plan.allotments.size, id => destinations_of(plan, terrain, id))
+  Search { terrain, residents: plan.residents(), destinations }
 }
 
-fn Search.add_residents(edit self, plan: Plan, variety: VarietyId) {
+fn destinations_of(plan: Plan, terrain: Terrain, variety: VarietyId) -> List<BitSet> {
   plantings = plan.allotments[variety].plantings
-  for index, Planting { plot, tubers } in plantings {
-    destinations = @terrain.destinations(variety, plantings, index)
-    @residents[plot].push(Resident { variety, index, tubers, plot, destinations })
-  }
+  List.filled_by(plantings.size, index => terrain.destinations(variety, plantings, index))
 }
 
+// A variety that has moved goes to the back, in each of its plots.
 pub fn Search.record(edit self, plan: Plan, moves: [Move]) {
-  // Moving one copy changes where the variety's other copies can go, so they're all replaced.
-  for move in moves {
-    plots = plan.allotments[move.variety].plantings.map(planting => planting.plot) + [move.from]
-    for plot in plots {
-      @residents[plot].retain(resident => resident.variety != move.variety)
+  for Move { variety, from, .. } in moves {
+    @residents[from].retain(id => id.variety != variety)
+    for index, Planting { plot, .. } in plan.allotments[variety].plantings {
+      @residents[plot].retain(id => id.variety != variety)
+      @residents[plot].push(CopyId { variety, index })
     }
 
-    @add_residents(plan, move.variety)
+    // Moving one copy changes where the variety's other copies can go too.
+    @destinations[variety] = destinations_of(plan, @terrain, variety)
   }
 }
 
@@ -78,16 +59,14 @@ fn Search.shortest_chain(self, plan: Plan, variety: VarietyId) -> List<Move>? {
   threats = @terrain.threats(plantings)
   if threats.is_empty() { return none }
 
-  var candidates = Candidates.new(plan, @residents)
+  var candidates = Candidates.new(plan, @residents, @destinations)
   var shortest: List<Move>? = none
 
   // The old module plants the nearest copy first, so on a tie that one stays.
-  for planting in reverse plantings {
-    resident = @residents[planting.plot].first_where(each => each.variety == variety)
-      else panic("every planting is a resident of its plot")
-    escapes = resident.destinations.list()
+  for index, Planting { plot: from, tubers } in reverse plantings {
+    escapes = @destinations[variety][index].list()
       .filter(to => @terrain.count_at(to, threats) < threats.count())
-      .map(to => resident.move_to(to))
+      .map(to => Move { variety, index, tubers, from, to })
     chain = make_room_for_one(plan, escapes, edit candidates) else continue
     found = without_needless_moves(plan, chain)
     if found.size == 2 { return found }  // No chain is shorter.
@@ -105,7 +84,7 @@ fn make_room_for_one(plan: Plan, escapes: [Move], edit known: Candidates) -> Lis
   while frontier.chains.pop_front() is some(chain) {
     decreases frontier.work_left()
 
-    edit candidates = known.in_plot(chain[chain.size - 1].to)
+    edit candidates = known.in_plot(plan, chain[chain.size - 1].to)
     gaps = chain.map(move => Gap { plot: move.from, room: plan.room_after(chain, move.from) })
     if displace_one(plan, chain, gaps, edit candidates, edit frontier) is some(moves) {
       return moves
@@ -120,34 +99,54 @@ fn make_room_for_one(plan: Plan, escapes: [Move], edit known: Candidates) -> Lis
 // The room in a plot that one of a chain's moves has left.
 data Gap { plot: PlotId, room: Int }
 
-// A resident that may have to make room.
+// A copy that may have to make room.
 data Candidate {
-  resident: read Resident,
+  id: CopyId,
+  tubers: Positive,
+  plot: PlotId,
+  destinations: read BitSet,
   vacancies: List<PlotId>,    // the destinations that have room for it before any move
   offered_for: Size? = none,  // the copy whose search last gave its moves to the frontier
+}
+
+fn Candidate.move_to(self, to: PlotId) -> Move {
+  Move { variety: @id.variety, index: @id.index, tubers: @tubers, from: @plot, to }
+}
+
+fn Candidate.has_variety_in(self, moves: [Move]) -> Bool {
+  moves.any(move => move.variety == @id.variety)
 }
 
 // The search from each of a variety's copies may visit the same plots, and visits each many times
 // when plantings come in many sizes. So a plot's candidates are worked out once, and kept.
 type Candidates {
-  residents: [List<Resident>],
+  residents: read Residents,
+  destinations: [List<BitSet>],
   vacancies: Vacancies,
   by_plot: List<List<Candidate>>,
 }
 
-fn Candidates.new(plan: Plan, residents: [List<Resident>]) -> Candidates {
+fn Candidates.new(plan: Plan, residents: Residents, destinations: [List<BitSet>]) -> Candidates {
   Candidates {
     residents,
+    destinations,
     vacancies: Vacancies.new(plan),
     by_plot: List.filled(residents.size, List<Candidate>()),
   }
 }
 
-fn Candidates.in_plot(edit self, plot: PlotId) -> edit [Candidate] {
+fn Candidates.in_plot(edit self, plan: Plan, plot: PlotId) -> edit [Candidate] {
   if @by_plot[plot].is_empty() {
-    @by_plot[plot] = @residents[plot].map(resident => Candidate {
-      resident,
-      vacancies: @vacancies.among(resident.destinations, resident.tubers),
+    @by_plot[plot] = @residents[plot].map(id => {
+      tubers = plan.planting(id).tubers
+      destinations = @destinations[id.variety][id.index]
+      Candidate {
+        id,
+        tubers,
+        plot,
+        destinations,
+        vacancies: @vacancies.among(destinations, tubers),
+      }
     })
   }
 
@@ -157,14 +156,14 @@ fn Candidates.in_plot(edit self, plot: PlotId) -> edit [Candidate] {
 // Returns its move to the first destination that has room after these moves, which can only be a
 // vacancy or a gap.
 fn Candidate.move_after(self, plan: Plan, moves: [Move], gaps: [Gap]) -> Move? {
-  var first = @vacancies.first_where(to => fits(plan, moves, @resident.move_to(to)))
+  var first = @vacancies.first_where(to => fits(plan, moves, @move_to(to)))
   for Gap { plot, room } in gaps {
-    if room < @resident.tubers or not @resident.destinations.has(plot) { continue }
+    if room < @tubers or not @destinations.has(plot) { continue }
     if first is some(known) and known < plot { continue }
-    if fits(plan, moves, @resident.move_to(plot)) { first = plot }
+    if fits(plan, moves, @move_to(plot)) { first = plot }
   }
 
-  first.map(to => @resident.move_to(to))
+  first.map(to => @move_to(to))
 }
 
 // Ends the chain by moving one planting to where there's room. The moves that would displace yet
@@ -180,11 +179,10 @@ fn displace_one(
 
   excess = -plan.room_after(chain, chain[chain.size - 1].to)
   for edit candidate in candidates {
-    resident = candidate.resident
-    if resident.tubers < excess or resident.has_variety_in(chain) { continue }
+    if candidate.tubers < excess or candidate.has_variety_in(chain) { continue }
     if candidate.move_after(plan, chain, gaps) is some(move) { return chain + [move] }
     if candidate.offered_for == chain[0].index { continue }
-    frontier.offer_all(chain, resident)
+    frontier.offer_all(chain, candidate)
     candidate.offered_for = chain[0].index
   }
 
@@ -202,7 +200,7 @@ fn displace_several(
   excess = -plan.room_after(chain, crowded)
   var moves = copy chain
   for candidate in candidates {
-    if candidate.resident.tubers >= excess or candidate.resident.has_variety_in(moves) { continue }
+    if candidate.tubers >= excess or candidate.has_variety_in(moves) { continue }
     move = candidate.move_after(plan, moves, gaps) else continue
     moves.push(move)
     if plan.room_after(moves, crowded) >= 0 { return moves }
@@ -256,11 +254,11 @@ inline fn Frontier.offer(edit self, chain: [Move], move: Move) {
 }
 
 // Offers each of a resident's moves. Most add nothing, since others of its size have come first.
-fn Frontier.offer_all(edit self, chain: [Move], resident: Resident) {
+fn Frontier.offer_all(edit self, chain: [Move], candidate: Candidate) {
   claim @work_left() <= (old self).work_left()
 
-  edit seen = @offered.get_or_insert(resident.tubers, BitSet.new())
-  if seen.has_all(resident.destinations) { return }
-  seen.add_all(resident.destinations)
-  for to in resident.destinations.iter() { @offer(chain, resident.move_to(to)) }
+  edit seen = @offered.get_or_insert(candidate.tubers, BitSet.new())
+  if seen.has_all(candidate.destinations) { return }
+  seen.add_all(candidate.destinations)
+  for to in candidate.destinations.iter() { @offer(chain, candidate.move_to(to)) }
 }

@@ -53,12 +53,13 @@ test "a planting moves only to leave a zone, or to make room for one that does" 
       search.record(plan, moves)
 
       // Nothing that it keeps is stale.
-      expect search.by_variety() == Search.new(plan).by_variety()
+      expect search.by_variety() == plan.residents()
+      expect search.destinations == Search.new(plan).destinations
     }
   }
 }
 
-fn Search.by_variety(self) -> List<List<Resident>> {
+fn Search.by_variety(self) -> Residents {
   @residents.map(residents => residents.sorted_by(resident => resident.variety))
 }
 

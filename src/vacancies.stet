@@ -10,7 +10,7 @@ data Level { room: Int, plots: BitSet }
 pub type Vacancies { levels: List<Level> }  // with the most room first
 
 pub fn Vacancies.new(plan: Plan) -> Vacancies {
-  var rooms = List.filled_by(plan.survey.plots.size, plot => (plan.room_after([], plot), plot))
+  var rooms = List.filled_by(plan.survey.plots.size, plot => (plan.empty_places(plot), plot))
   rooms.sort_by_int(((room, _)) => -room)
 
   var levels = List<Level>(), plots = BitSet.new()
@@ -25,6 +25,7 @@ pub fn Vacancies.new(plan: Plan) -> Vacancies {
 // Returns those of these plots that have room for the tubers, in order.
 pub fn Vacancies.among(self, plots: BitSet, tubers: Positive) -> List<PlotId> {
   level = @levels[..@levels.partition_point(each => each.room >= tubers)].last() else return []
+  if not level.plots.has_any(plots) { return [] }  // This is the usual case, and needs no copy.
   var roomy = copy level.plots
   roomy.retain_all(plots)
   roomy.list()
