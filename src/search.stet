@@ -3,13 +3,17 @@
 // If the plot that it's sent to is full, a planting there has to leave, and may displace another in
 // turn. Such a list of moves is a chain, and only the plot at its end may be overfilled. The search
 // is breadth first, so that few plantings are disturbed.
+//
+// What makes it fast is in candidates.stet and frontier.stet. plain_search.tests has the same
+// search without any of that, and the two are tested to find the same exchanges.
 import bitset { BitSet }
+import ./candidates { Candidate, Candidates, Gap }
 import ./exposure { is_exposed }
+import ./frontier { Frontier }
 import ./plan { CopyId, Move, Plan, Planting, Residents }
 import ./single_move
-import ./survey { PlotId, Positive, VarietyId }
+import ./survey { VarietyId }
 import ./terrain { Terrain }
-import ./vacancies { Vacancies }
 
 // What's kept between searches. Pass each exchange to `record` once it's made.
 pub type Search {
@@ -53,7 +57,9 @@ pub fn Search.find_exchange(self, plan: Plan, variety: VarietyId) -> List<Move>?
   @shortest_chain(plan, variety)
 }
 
-// The variety has no way out of a zone unless other plantings make room.
+// Searches from each of the variety's copies, and returns the shortest of the exchanges that it
+// finds, or none if it finds none. An exchange's first move gets the variety out of a zone, and the
+// others make room. Call this only when no move into empty places would get it out of one.
 fn Search.shortest_chain(self, plan: Plan, variety: VarietyId) -> List<Move>? {
   plantings = plan.allotments[variety].plantings
   threats = @terrain.threats(plantings)
@@ -67,7 +73,9 @@ fn Search.shortest_chain(self, plan: Plan, variety: VarietyId) -> List<Move>? {
     escapes = @destinations[variety][index].list()
       .filter(to => @terrain.count_at(to, threats) < threats.count())
       .map(to => Move { variety, index, tubers, from, to })
-    chain = make_room_for_one(plan, escapes, edit candidates) else continue
+    var frontier = Frontier.new(id: index, plot_count: plan.survey.plots.size)
+    for move in escapes { frontier.offer([], move) }
+    chain = first_chain(plan, edit frontier, edit candidates) else continue
     found = without_needless_moves(plan, chain)
     if found.size == 2 { return found }  // No chain is shorter.
     if shortest is some(known) and known.size <= found.size { continue }
@@ -77,11 +85,9 @@ fn Search.shortest_chain(self, plan: Plan, variety: VarietyId) -> List<Move>? {
   shortest
 }
 
-// Returns an exchange that begins with one of these moves.
-fn make_room_for_one(plan: Plan, escapes: [Move], edit known: Candidates) -> List<Move>? {
-  var frontier = Frontier { smallest_arrival: List<Int?>.filled(plan.survey.plots.size, none) }
-  for move in escapes { frontier.offer([], move) }
-  while frontier.chains.pop_front() is some(chain) {
+// Follows the frontier's chains, and returns the first that it can end with no plot overfilled.
+fn first_chain(plan: Plan, edit frontier: Frontier, edit known: Candidates) -> List<Move>? {
+  while frontier.take_next() is some(chain) {
     decreases frontier.work_left()
 
     edit candidates = known.in_plot(plan, chain[chain.size - 1].to)
@@ -94,76 +100,6 @@ fn make_room_for_one(plan: Plan, escapes: [Move], edit known: Candidates) -> Lis
   }
 
   none
-}
-
-// The room in a plot that one of a chain's moves has left.
-data Gap { plot: PlotId, room: Int }
-
-// A copy that may have to make room.
-data Candidate {
-  id: CopyId,
-  tubers: Positive,
-  plot: PlotId,
-  destinations: read BitSet,
-  vacancies: List<PlotId>,    // the destinations that have room for it before any move
-  offered_for: Size? = none,  // the copy whose search last gave its moves to the frontier
-}
-
-fn Candidate.move_to(self, to: PlotId) -> Move {
-  Move { variety: @id.variety, index: @id.index, tubers: @tubers, from: @plot, to }
-}
-
-fn Candidate.has_variety_in(self, moves: [Move]) -> Bool {
-  moves.any(move => move.variety == @id.variety)
-}
-
-// The search from each of a variety's copies may visit the same plots, and visits each many times
-// when plantings come in many sizes. So a plot's candidates are worked out once, and kept.
-type Candidates {
-  residents: read Residents,
-  destinations: [List<BitSet>],
-  vacancies: Vacancies,
-  by_plot: List<List<Candidate>>,
-}
-
-fn Candidates.new(plan: Plan, residents: Residents, destinations: [List<BitSet>]) -> Candidates {
-  Candidates {
-    residents,
-    destinations,
-    vacancies: Vacancies.new(plan),
-    by_plot: List.filled(residents.size, List<Candidate>()),
-  }
-}
-
-fn Candidates.in_plot(edit self, plan: Plan, plot: PlotId) -> edit [Candidate] {
-  if @by_plot[plot].is_empty() {
-    @by_plot[plot] = @residents[plot].map(id => {
-      tubers = plan.planting(id).tubers
-      destinations = @destinations[id.variety][id.index]
-      Candidate {
-        id,
-        tubers,
-        plot,
-        destinations,
-        vacancies: @vacancies.among(destinations, tubers),
-      }
-    })
-  }
-
-  @by_plot[plot]
-}
-
-// Returns its move to the first destination that has room after these moves, which can only be a
-// vacancy or a gap.
-fn Candidate.move_after(self, plan: Plan, moves: [Move], gaps: [Gap]) -> Move? {
-  var first = @vacancies.first_where(to => fits(plan, moves, @move_to(to)))
-  for Gap { plot, room } in gaps {
-    if room < @tubers or not @destinations.has(plot) { continue }
-    if first is some(known) and known < plot { continue }
-    if fits(plan, moves, @move_to(plot)) { first = plot }
-  }
-
-  first.map(to => @move_to(to))
 }
 
 // Ends the chain by moving one planting to where there's room. The moves that would displace yet
@@ -181,15 +117,17 @@ fn displace_one(
   for edit candidate in candidates {
     if candidate.tubers < excess or candidate.has_variety_in(chain) { continue }
     if candidate.move_after(plan, chain, gaps) is some(move) { return chain + [move] }
-    if candidate.offered_for == chain[0].index { continue }
-    frontier.offer_all(chain, candidate)
-    candidate.offered_for = chain[0].index
+    frontier.offer_all(chain, edit candidate)
   }
 
   none
 }
 
 // Ends the chain by moving plantings that are each too small to make the room alone.
+//
+// The chain's gaps needn't be measured again as it goes. Its own moves all leave the crowded plot,
+// where none of these candidates can go, so they open no gap and only narrow the others.
+// `move_after` checks the room that's really left.
 fn displace_several(
   plan: Plan,
   chain: [Move],
@@ -217,48 +155,4 @@ fn without_needless_moves(plan: Plan, take moves: List<Move>) -> List<Move> {
   }
 
   moves
-}
-
-fn fits(plan: Plan, chain: [Move], move: Move) -> Bool {
-  move.tubers <= plan.room_after(chain, move.to)
-}
-
-// The chains that are still to be followed.
-type Frontier {
-  chains: Deque<List<Move>> = Deque(),
-  smallest_arrival: List<Int?>,
-  offered: Map<Positive, BitSet> = Map(),  // the plots that residents of each size were offered to
-}
-
-// A limit on how many more chains can be followed, which shows that the search ends.
-spec fn Frontier.work_left(self) -> Int {
-  claim result >= 0
-
-  @chains.size + @smallest_arrival.sum(tubers => visits_left(tubers))
-}
-
-spec fn visits_left(smallest_arrival: Int?) -> Int {
-  claim result >= 0
-
-  if smallest_arrival is some(tubers) { max(tubers, 0) } else { Int.max_value() }
-}
-
-// A plot is only visited again by a smaller planting, which is easier to make room for. That keeps
-// the search from growing exponentially, at the cost of missing some exchanges.
-inline fn Frontier.offer(edit self, chain: [Move], move: Move) {
-  claim @work_left() <= (old self).work_left()
-
-  if @smallest_arrival[move.to] is some(tubers) and tubers <= move.tubers { return }
-  @smallest_arrival[move.to] = move.tubers
-  @chains.push_back(chain + [move])
-}
-
-// Offers each of a resident's moves. Most add nothing, since others of its size have come first.
-fn Frontier.offer_all(edit self, chain: [Move], candidate: Candidate) {
-  claim @work_left() <= (old self).work_left()
-
-  edit seen = @offered.get_or_insert(candidate.tubers, BitSet.new())
-  if seen.has_all(candidate.destinations) { return }
-  seen.add_all(candidate.destinations)
-  for to in candidate.destinations.iter() { @offer(chain, candidate.move_to(to)) }
 }

@@ -1,4 +1,8 @@
 // A variety's simplest way out of a zone, which is to move one whole copy into empty places.
+//
+// This goes through lists of zones, and not Terrain's bits, because its choice is proved and what
+// the bits say is only tested. It can afford to, since it makes one pass over the plots for each
+// copy, and looks at the zones of only those that have room.
 import ./exposure { is_exposed, wipes_out }
 import ./plan { Move, Plan, Planting }
 import ./survey { PlotId, VarietyId, ZoneId }

@@ -1,5 +1,7 @@
-// Where each variety may grow and which plots each zone has, as sets of bits. The searches ask
-// about these so often that they can't go through lists of zones.
+// Where each variety may grow and which plots each zone has, as sets of bits. The search for
+// a chain and the choice of a rescue ask about these too often to go through lists of zones.
+// Nothing is proved about the bits, so code whose answer is proved, such as single_move, uses the
+// lists.
 import bitset { BitSet }
 import ./plan { Plan, Planting }
 import ./survey { PlotId, VarietyId }
