@@ -13,7 +13,8 @@ from pathlib import Path
 sys.dont_write_bytecode = True
 sys.path.insert(0, str(Path(__file__).resolve().parent.parent / "test"))
 
-from speed import add_past_frosts, ask_for_copies, cpu_seconds, full_size, let_everything_grow_anywhere, time_limits
+from support.inventing import add_past_frosts, ask_for_copies, full_size, let_everything_grow_anywhere
+from support.program import cpu_seconds, time_limits
 
 
 def time_drawn_shape(seed, limits):

@@ -4,7 +4,9 @@ import sys
 
 sys.dont_write_bytecode = True
 
-from seasons import Plot, Season, Variety, audit, exposes_no_survivor, invent, invent_odd, rooms
+from seasons import audit
+from support.inventing import invent, invent_odd
+from support.season import Plot, Season, Variety, exposes_no_survivor, rooms
 
 
 def audit_both(season, min_copy):

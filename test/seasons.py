@@ -1,111 +1,18 @@
 #!/usr/bin/env python3
 """Runs the built program, $PROGRAM, on invented seasons, and audits what it prints against the sheets."""
-import csv
 import os
-import random
 import re
 import subprocess
 import sys
-import unicodedata
 from collections import namedtuple
-from pathlib import Path
 
 sys.dont_write_bytecode = True
-sys.path.insert(0, str(Path(__file__).resolve().parent.parent / "legacy"))
 
-import seed_placement
+from support.inventing import add_drought, invent, invent_odd
+from support.program import run, write_sheets
+from support.season import exposes_no_survivor, is_suitable, may_grow, old_plan, rooms, threats, wiped_out
 
-Variety = namedtuple("Variety", "variety stock reserve copies min_altitude max_altitude latitude longitude")
-Plot = namedtuple("Plot", "plot community altitude capacity latitude longitude")
-Season = namedtuple("Season", "varieties plots permissions zones")
 Findings = namedtuple("Findings", "exposed_before exposed_after kinds_of_reason plan")
-
-APOSTROPHES = "'‘’ʼ´`\ua78c\u02b9\u02bb\u02bd\u02c8\u2032"
-
-
-def invent(seed, variety_count, plot_count, community_count, room):
-    """`room` is roughly the plots' capacity as a multiple of the seed to plant."""
-    rng = random.Random(seed)
-    villages = {f"Paru Paru {n}": (rng.uniform(-14, -13), rng.uniform(-72, -71)) for n in range(community_count)}
-    season = Season({}, {}, set(), {})
-    for n in range(plot_count):
-        name, community = f"Wayq'o Nº {n}", f"Paru Paru {n % community_count}"
-        latitude, longitude = (degrees + rng.uniform(-0.03, 0.03) for degrees in villages[community])
-        capacity = int(rng.uniform(0.5, 1.5) * room * 20 * variety_count / plot_count)
-        altitude = rng.randrange(3500, 4500, 50)
-        season.plots[name] = Plot(name, community, altitude, capacity, latitude, longitude)
-        weather = f"frost{int(latitude * 3)}" if altitude > 3900 else f"río{int(longitude * 3)}"
-        for zone in (weather, f"Granizo, {community}"):
-            season.zones.setdefault(zone, set()).add(name)
-    for n in range(variety_count):
-        name, reserve, lowest = f"Puka ñawi {n}", rng.randint(0, 5), rng.randrange(3300, 4200, 50)
-        permitted = rng.sample(list(villages), rng.randint(1, community_count))
-        copies = rng.choice([1, 2, 2, 2, 3, 3, 3, 4])
-        season.varieties[name] = Variety(
-            name, reserve + rng.randint(0, 40), reserve, copies, lowest, lowest + 500, *villages[permitted[0]]
-        )
-        season.permissions.update((name, community) for community in permitted)
-    return season
-
-
-def invent_odd(seed):
-    """Returns a tiny season, with zones that overlap anyhow, plots in no zone or of no size, and scarce seed."""
-    rng = random.Random(seed)
-    season = invent(seed, variety_count=10, plot_count=7, community_count=3, room=1)
-    for name, plot in season.plots.items():
-        season.plots[name] = plot._replace(capacity=rng.choice([0, 3, 6, 12, 40]), altitude=rng.choice([3800, 4100]))
-    for name, variety in season.varieties.items():
-        season.varieties[name] = variety._replace(stock=variety.reserve + rng.randint(0, 12))
-    season.zones.clear()
-    for zone in ("frost", "blight", "hail"):
-        season.zones[zone] = set(rng.sample(list(season.plots), rng.randint(2, 6)))
-    return season
-
-
-def retyped(rng, name):
-    """Returns the name in another case, with other signs or spaces, or with its accents typed apart."""
-    name = name.replace("'", rng.choice(APOSTROPHES)).replace("º", rng.choice("º°"))
-    cased = rng.choice([name, name.upper(), name.lower()])
-    return rng.choice(["", " "]) + unicodedata.normalize(rng.choice(["NFC", "NFD"]), cased) + rng.choice(["", "  "])
-
-
-def write_sheets(season):
-    """Writes the columns in any order, and the permissions and zones in any order and spelling."""
-    rng = random.Random(len(season.permissions))
-
-    def untidy(rows):
-        return [[retyped(rng, name) for name in row] for row in rng.sample(rows, len(rows))]
-
-    # A zone's first row gives it its place and its spelling in the report.
-    members = [[(zone, plot) for plot in sorted(plots)] for zone, plots in season.zones.items()]
-    zone_rows = [rows[0] for rows in members] + untidy([row for rows in members for row in rows[1:]])
-    for name, header, rows in [
-        ("varieties", Variety._fields, season.varieties.values()),
-        ("plots", Plot._fields, season.plots.values()),
-        ("permissions", ("variety", "community"), untidy(sorted(season.permissions))),
-        ("zones", ("zone", "plot"), zone_rows),
-    ]:
-        order = rng.sample(range(len(header)), len(header))
-        with open(f"{name}.csv", "w", newline="", encoding="utf-8") as file:
-            csv.writer(file).writerows([row[column] for column in order] for row in [header, *rows])
-
-
-def run(season, *options):
-    write_sheets(season)
-    return subprocess.run([os.environ["PROGRAM"], *options, "."], check=True, stdout=subprocess.PIPE).stdout.decode()
-
-
-def old_plan(season):
-    """Returns the old module's own plan, as tubers by variety and plot. It doesn't go through the program."""
-    permitted = {name: set() for name in season.varieties}
-    for name, community in season.permissions:
-        permitted[name].add(community)
-    varieties = [
-        seed_placement.Variety(*row[:-2], (row.latitude, row.longitude), frozenset(permitted[name]))
-        for name, row in season.varieties.items()
-    ]
-    plots = [seed_placement.Plot(*row[:-2], (row.latitude, row.longitude)) for row in season.plots.values()]
-    return {name: allotment.plantings for name, allotment in seed_placement.place(varieties, plots).items()}
 
 
 def sections(title, report):
@@ -148,8 +55,7 @@ def audit_lists(season, report, min_copy=None):
                 continue
             name, tubers, *note = cells(line)
             variety = season.varieties[name]
-            assert (name, community) in season.permissions, line
-            assert variety.min_altitude <= plot.altitude <= variety.max_altitude, line
+            assert may_grow(season, variety, plot), line
             assert plot.plot not in new[name], line
             new[name][plot.plot] = int(tubers)
             if before := old_copy("".join(note), plot.plot, int(tubers)):
@@ -175,17 +81,6 @@ def audit_stock(season, report, plan):
         assert reserved >= variety.reserve and len(plan[name]) <= variety.copies, row
 
 
-def wiped_out(season, plan):
-    return {
-        zone: {name for name, plantings in plan.items() if plantings and plantings.keys() <= plots}
-        for zone, plots in season.zones.items()
-    }
-
-
-def threats(season, plots):
-    return {zone for zone, lost in season.zones.items() if plots <= lost}
-
-
 def audit_reason(season, name, plantings, zone, room, reason, min_copy):
     """Checks that what the reason tells the growers is so, and returns its kind. With no zone, it's unplanted."""
     variety = season.varieties[name]
@@ -197,11 +92,9 @@ def audit_reason(season, name, plantings, zone, room, reason, min_copy):
     suitable = [
         plot
         for plot in season.plots.values()
-        if variety.min_altitude <= plot.altitude <= variety.max_altitude
-        and plot.capacity > 0
-        and plot.plot not in season.zones.get(zone, ())
+        if is_suitable(variety, plot) and plot.capacity > 0 and plot.plot not in season.zones.get(zone, ())
     ]
-    allowed = {plot.plot for plot in suitable if (name, plot.community) in season.permissions}
+    allowed = {plot.plot for plot in suitable if may_grow(season, variety, plot)}
 
     if reason == "there's no seed beyond the reserve":
         return seed == 0 and "no seed"
@@ -237,24 +130,13 @@ def audit_reason(season, name, plantings, zone, room, reason, min_copy):
     return False
 
 
-def rooms(season, plan, min_copy):
-    """Returns each plot's empty places, and with `min_copy`, also what cutting could free."""
-    room = {name: plot.capacity for name, plot in season.plots.items()}
-    for plantings in plan.values():
-        for plot, tubers in plantings.items():
-            room[plot] -= min(tubers, min_copy or tubers)
-    return room
-
-
 def plots_for_first_copy(season, name, room, min_copy):
     variety = season.varieties[name]
     tubers = min(variety.stock - variety.reserve, min_copy)
     return [
         plot.plot
         for plot in season.plots.values()
-        if 0 < tubers <= room[plot.plot]
-        and (name, plot.community) in season.permissions
-        and variety.min_altitude <= plot.altitude <= variety.max_altitude
+        if 0 < tubers <= room[plot.plot] and may_grow(season, variety, plot)
     ]
 
 
@@ -296,12 +178,6 @@ def audit_unzoned(season, report):
     if unzoned:
         assert rows.pop() == [f"These plots are in no zone, so they count as safe: {', '.join(unzoned)}"]
     return rows
-
-
-def exposes_no_survivor(season, old, new):
-    """A variety that was unplanted would have survived nothing."""
-    before, after = wiped_out(season, old), wiped_out(season, new)
-    return not any(old[name] for zone in season.zones for name in after[zone] - before[zone])
 
 
 def audit(season, min_copy=None):
@@ -350,7 +226,7 @@ def main():
 
     # The search is slowest when one zone covers most plots, and thousands of varieties can't get out.
     season = invent(0, variety_count=4000, plot_count=600, community_count=30, room=1.2)
-    season.zones["drought"] = {name for n, name in enumerate(season.plots) if n % 30 >= 4}
+    add_drought(season)
     audit(season)
 
 

@@ -1,72 +1,11 @@
 #!/usr/bin/env python3
 """Checks that $PROGRAM takes seconds and not minutes on a hard season of full size."""
-import itertools
-import os
-import random
-import resource
-import subprocess
 import sys
-import time
 
 sys.dont_write_bytecode = True
 
-from seasons import invent, old_plan, write_sheets
-
-# The old module takes under a second on an ordinary season. The program's own times, which leave out Python's, are
-# compared with that, so that they mean the same on a slower machine. The limits go by the most tubers of a variety.
-MAX_SLOWDOWN = {40: 15, 400: 40}
-
-
-def full_size(most_tubers=40, room=1, has_drought=False):
-    season = invent(0, variety_count=4000, plot_count=600, community_count=30, room=room * most_tubers / 40)
-    rng = random.Random(1)
-    for name, variety in season.varieties.items():
-        season.varieties[name] = variety._replace(stock=variety.reserve + rng.randint(0, most_tubers))
-    if has_drought:
-        season.zones["drought"] = {name for n, name in enumerate(season.plots) if n % 30 >= 4}
-    return season
-
-
-def let_everything_grow_anywhere(season):
-    communities = {plot.community for plot in season.plots.values()}
-    season.permissions.update(itertools.product(season.varieties, communities))
-    for name, variety in season.varieties.items():
-        season.varieties[name] = variety._replace(min_altitude=0, max_altitude=5000)
-
-
-def ask_for_copies(season, copies):
-    for name, variety in season.varieties.items():
-        season.varieties[name] = variety._replace(copies=copies)
-
-
-def add_past_frosts(season, count):
-    """Adds zones that each hold a random four fifths of the plots."""
-    rng = random.Random(3)
-    for n in range(count):
-        season.zones[f"past frost {n}"] = {plot for plot in season.plots if rng.random() < 0.8}
-
-
-def cpu_seconds(season, limit=600, options=()):
-    """Returns how long the program took, and fails if it doesn't finish within the limit."""
-
-    def set_limit():
-        resource.setrlimit(resource.RLIMIT_CPU, (limit, limit))
-
-    write_sheets(season)
-    before = resource.getrusage(resource.RUSAGE_CHILDREN).ru_utime
-    command = [os.environ["PROGRAM"], ".", *options]
-    code = subprocess.run(command, stdout=subprocess.DEVNULL, preexec_fn=set_limit).returncode
-    seconds = resource.getrusage(resource.RUSAGE_CHILDREN).ru_utime - before
-    assert code == 0, f"it ended with {code} after {seconds:.0f} s, and had {limit} s"
-    return seconds
-
-
-def time_limits():
-    season = full_size()
-    start = time.process_time()
-    old_plan(season)
-    ordinary = time.process_time() - start
-    return {most_tubers: round(slowdown * ordinary) for most_tubers, slowdown in MAX_SLOWDOWN.items()}
+from support.inventing import add_past_frosts, ask_for_copies, full_size, let_everything_grow_anywhere
+from support.program import cpu_seconds, time_limits
 
 
 def main():
