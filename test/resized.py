@@ -4,8 +4,9 @@ import sys
 
 sys.dont_write_bytecode = True
 
-from seasons import audit
+from support.audit import audit
 from support.inventing import invent, invent_odd
+from support.reasons import Reason
 from support.season import Plot, Season, Variety, exposes_no_survivor, rooms
 
 
@@ -51,13 +52,13 @@ def with_a_small_gap():
 
 
 def main():
-    kinds = audit_both(with_a_small_gap(), min_copy=5)[1].kinds_of_reason
+    reasons = audit_both(with_a_small_gap(), min_copy=5)[1].reasons
     for seed in range(100):
         print("season", seed, flush=True)
         season = invent(seed, variety_count=30, plot_count=12, community_count=4, room=(0.3, 0.6, 1)[seed % 3])
         for each in (season, invent_odd(seed)):
-            kinds |= audit_both(each, min_copy=1 + seed % 5)[1].kinds_of_reason
-    assert len(kinds) == 10, f"these seasons should give every kind of reason, and gave {kinds}"
+            reasons |= audit_both(each, min_copy=1 + seed % 5)[1].reasons
+    assert reasons == set(Reason), f"these seasons should give every reason, and left out {set(Reason) - reasons}"
 
     # There's room for half the seed. The second season would never end if tubers were handled one at a time.
     for factor in (1, 10**14):
