@@ -1,6 +1,6 @@
 // These tests run the real main, and the real Python, on a simulated machine. This file has the
 // example and the command line, and end_to_end/ has a file for each group of rules.
-import server/scenarios { CommandResult, run_command }
+import server/scenarios { CommandResult, read_file, run_command, write_file }
 import ./fixtures { allotment_of }
 import ./old_module { OldModule }
 
@@ -16,6 +16,24 @@ pub fn with_example(scene: fn()) { with_files(example, scene) }
 test "the example" with scenarios {
   with_example(() => {
     expect run_command(".") == CommandResult { stdout: example_report.utf8_lossy() }
+  })
+}
+
+test "README.md's example of a new permission, and of --resize" with scenarios {
+  with_example(() => {
+    permissions = read_file("permissions.csv") else panic("the example has permissions")
+    write_file("permissions.csv", "{permissions}Yana Suytu,Paru Paru\n")
+    expect run_command(".").stdout.contains("(exposed to any zone)         5         4\n")
+
+    resized = run_command(". --resize 3").stdout
+    expect resized.contains("(exposed to any zone)         5         2\n")
+    expect resized.contains("""
+      Planting list for Paru Paru
+        Inti Moqo: 10 of 10 tubers
+          Qachun Waqachi  4  (old plan: 10 in Mayu Pata)
+          Yana Suytu      6  (old plan: Qocha Pata)
+      """)
+    expect resized.ends_with("Tubers planted: 69 in the old plan, 63 in the new\n")
   })
 }
 
