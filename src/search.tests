@@ -74,7 +74,7 @@ fn exposed_to(plan: Plan, allotment: Allotment) -> Set<Int> {
   zones
 }
 
-// Tries every move of a whole copy into empty places, and ranks those that help as NOTES.md does.
+// Tries every move of a whole copy into empty places, and ranks those that help by the rules.
 fn preferred_move(plan: Plan, variety: VarietyId) -> Move? {
   before = exposed_to(plan, plan.allotments[variety])
   var helpful = List<((Int, Int, Int), Move)>()
