@@ -6,7 +6,7 @@ import ./land { Land }
 import ./plan { Plan, Planting }
 import ./rescue
 import ./rescue_choice
-import ./resize_rules { keeps_the_rules, resizing_is_harmless }
+import ./resize_rules { keeps_the_rules }
 import ./survey { PlotId, Positive, VarietyId }
 
 // Gives each unplanted variety a turn, to plant a first copy and make its rescues. These turns only
@@ -42,7 +42,6 @@ fn plant_first(edit plan: Plan, edit land: Land, variety: VarietyId, first: Plan
   }
 
   land.make_room(edit plan, first)
-  proof resizing_is_harmless(old plan, plan, land.min_copy)
 
   // allow(slow-guard): this checks the choice, and the variety has no copies to go through.
   plan.add_copy(variety, first)

@@ -52,6 +52,8 @@ pub fn make_rescues(edit plan: Plan, edit land: Land, variety: VarietyId) -> Boo
   var has_rescued = false
   while rescue_choice.best(plan, land, variety) is some(rescue) {
     invariant only_adjusts(old plan, plan, land.min_copy)
+
+    // The plan changes only by a rescue, and each rescue removes a threat.
     invariant if has_rescued { saves_a_variety(old plan, plan) } else { identical(plan, old plan) }
     decreases total_threats(plan.allotments, (old plan).survey.plots)
 
@@ -104,5 +106,4 @@ fn add_safely(edit plan: Plan, variety: VarietyId, plot: PlotId, min_copy: Posit
 
   // allow(slow-guard): this checks the choice, and goes through only the variety's own copies.
   plan.add_copy(variety, Planting { plot, tubers: min_copy })
-  prove is_saved((old plan).allotments[variety], plan.allotments[variety], plan.survey.plots)
 }

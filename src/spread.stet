@@ -96,6 +96,7 @@ fn take_turn(edit plan: Plan, edit search: Search, variety: VarietyId) -> Bool {
 
   var has_moved = false
   while search.find_exchange(plan, variety) is some(moves) {
+    // The proof is found without this, but only by a much longer search.
     invariant if has_moved { saves_a_variety(old plan, plan) } else { identical(plan, old plan) }
     invariant if has_moved and single_move.could_make_safe(old plan, variety) {
       not is_exposed(plan.allotments[variety].plantings, plan.survey.plots)

@@ -2,7 +2,7 @@
 import ./cutting { only_resizes }
 import ./leveling { Column }
 import ./plan { Plan }
-import ./resize_rules { only_adjusts, resizing_is_harmless }
+import ./resize_rules { only_adjusts }
 import ./survey { Positive, VarietyId }
 
 // Gives each variety a turn, beginning with the one that has the fewest tubers planted.
@@ -13,9 +13,7 @@ pub fn top_up_all(edit plan: Plan, min_copy: Positive) {
   for variety in by_tubers_planted(plan) {
     invariant only_adjusts(old plan, plan, min_copy)
 
-    spec before = plan
     top_up(edit plan, variety, min_copy)
-    proof resizing_is_harmless(before, plan, min_copy)
   }
 }
 
